@@ -1,0 +1,67 @@
+// The carts that are on the beach, and where they stand.
+import ./grid { Spot }
+
+// Flavors are in alphabetical order, which is the order that settles every tie.
+pub table Flavor | label: Str  | color: Literal {
+  blueberry      | "Blueberry" | "#2f6bdc"
+  cherry         | "Cherry"    | "#dc2f55"
+  mint           | "Mint"      | "#0a9c78"
+  orange         | "Orange"    | "#ee7a08"
+  plum           | "Plum"      | "#9440c8"
+  toffee         | "Toffee"    | "#70492b"
+}
+
+pub data Cart { key flavor: Flavor, spot: Spot }
+
+pub const fewest_carts = 2
+
+// There are enough carts for a contest, they're in alphabetical order with no flavor twice, and no
+// two share a spot.
+pub fn is_lineup(carts: [Cart]) -> Bool {
+  fewest_carts <= carts.size <= Flavor.all.size and every later in 0..carts.size {
+    every earlier in 0..later {
+      Int(carts[earlier].flavor) < Int(carts[later].flavor)
+        and carts[earlier].spot != carts[later].spot
+    }
+  }
+}
+
+pub type Lineup { pub readonly carts: List<Cart> }
+  claim is_lineup(@carts)
+
+// Returns none unless the carts, in any order, make a lineup.
+pub fn Lineup.of(carts: [Cart]) -> Lineup? {
+  claim if result is some(lineup) { is_permutation(lineup.carts, carts) }
+
+  sorted = carts.sorted_by(cart => Int(cart.flavor))
+  if is_lineup(sorted) { Lineup { carts: sorted } } else { none }
+}
+
+pub fn Lineup.spot_of(self, flavor: Flavor) -> Spot? {
+  @carts.first_where(cart => cart.flavor == flavor)?.spot
+}
+
+pub fn Lineup.has(self, flavor: Flavor) -> Bool { @carts.any(cart => cart.flavor == flavor) }
+
+// The lineup after a cart is put down on a spot, or none if a rival stands there.
+pub fn Lineup.moved(self, flavor: Flavor, spot: Spot) -> Lineup? {
+  claim (result is none) == any cart in @carts { cart.flavor != flavor and cart.spot == spot }
+  claim if result is some(after) {
+    after.carts.size == @carts.size and every i, cart in @carts {
+      after.carts[i] == if cart.flavor == flavor { Cart { flavor, spot } } else { cart }
+    }
+  }
+
+  if @carts.any(cart => cart.flavor != flavor and cart.spot == spot) { return none }
+  Lineup {
+    carts: @carts.map(cart => if cart.flavor == flavor { Cart { flavor, spot } } else { cart }),
+  }
+}
+
+// Returns none if the flavor is already out, or the spot is taken.
+pub fn Lineup.added(self, cart: Cart) -> Lineup? { Lineup.of(@carts + [cart]) }
+
+// Returns none if too few carts would be left.
+pub fn Lineup.without(self, flavor: Flavor) -> Lineup? {
+  Lineup.of(@carts.filter(cart => cart.flavor != flavor))
+}
