@@ -1,4 +1,4 @@
-import ./grid { Column, Row, Spot }
+import ./grid { Column, Point, Row, Spot }
 import ./lineup { Cart, Flavor, Lineup }
 
 pub fn spot(column: Column, row: Row) -> Spot { Spot { column, row } }
@@ -8,3 +8,25 @@ pub fn cart(flavor: Flavor, column: Column, row: Row) -> Cart {
 }
 
 pub fn lineup_of(carts: [Cart]) -> Lineup { Lineup.of(carts) else panic("that isn't a lineup") }
+
+// This many sunbathers, all in the middle of one spot.
+pub fn group(count: Size, column: Column, row: Row) -> List<Point> {
+  List.filled(count, spot(column, row).center())
+}
+
+// Generated tests draw on a small patch of coarse points, where ties and crowding are common.
+pub type Near = Int where 0 <= it < 6
+
+pub fn crowd_from(places: [(Near, Near)]) -> List<Point> {
+  places.map(((x, y)) => Point { x: x * 24 + 12, y: y * 12 })
+}
+
+pub fn lineup_from(places: [(Flavor, Near, Near)]) -> Lineup {
+  var lineup = lineup_of([cart(:cherry, 1, 1), cart(:orange, 3, 1)])
+  for (flavor, column, row) in places {
+    placed = cart(flavor, column, row)
+    lineup = lineup.added(placed) else lineup.moved(flavor, placed.spot) else lineup
+  }
+
+  lineup
+}
