@@ -1,0 +1,15 @@
+// All that decides an election: who is on the sand, where the carts are, and the rule.
+import ./election { Rule, Standing }
+import ./grid { Point, Spot }
+import ./lineup { Flavor, Lineup }
+
+pub data Beach { crowd: List<Point>, lineup: Lineup, rule: Rule }
+
+pub fn Beach.standings(self) -> List<Standing> { election.standings(@rule, @crowd, @lineup) }
+
+pub fn Beach.winner(self) -> Flavor? { election.winner(@rule, @crowd, @lineup) }
+
+// The beach after a cart is dropped on a spot, or none if a rival stands there.
+pub fn Beach.dropped(self, flavor: Flavor, spot: Spot) -> Beach? {
+  Beach { ..self, lineup: try @lineup.moved(flavor, spot) }
+}
