@@ -2,12 +2,19 @@
 import ./election { Rule, Standing }
 import ./grid { Point, Spot }
 import ./lineup { Flavor, Lineup }
+import ./tally { Tally }
 
 pub data Beach { crowd: List<Point>, lineup: Lineup, rule: Rule }
 
-pub fn Beach.standings(self) -> List<Standing> { election.standings(@rule, @crowd, @lineup) }
+pub fn Beach.tally(self) -> Tally { Tally.of(@crowd, @lineup) }
 
-pub fn Beach.winner(self) -> Flavor? { election.winner(@rule, @crowd, @lineup) }
+pub fn Beach.standings(self) -> List<Standing> { election.standings(@rule, @tally()) }
+
+pub fn Beach.winner(self) -> Flavor? {
+  claim never panics
+
+  election.winner(@rule, @tally())
+}
 
 // The beach after a cart is dropped on a spot, or none if a rival stands there.
 pub fn Beach.dropped(self, flavor: Flavor, spot: Spot) -> Beach? {

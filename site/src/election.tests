@@ -1,7 +1,9 @@
+import ./grid { Point }
 import ./helpers { Near, cart, crowd_from, group, lineup_from, lineup_of }
+import ./lineup { Lineup }
 
 fn summary(rule: Rule, crowd: [Point], lineup: Lineup) -> Text {
-  standings(rule, crowd, lineup).map(it => "{it.cart.flavor.name} {it.score}").join(", ")
+  standings(rule, Tally.of(crowd, lineup)).map(it => "{it.cart.flavor.name} {it.score}").join(", ")
 }
 
 test "the same ballots can elect three different carts" {
@@ -23,7 +25,7 @@ test "the alphabet settles a tie in any round" {
 }
 
 test "nobody wins on an empty beach" (rule: Rule) {
-  expect winner(rule, [], lineup_from([])) is none
+  expect winner(rule, Tally.of([], lineup_from([]))) is none
 }
 
 // The model is a count by hand. It writes out paper ballots, and shares no code with the page.

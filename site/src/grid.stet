@@ -21,6 +21,8 @@ pub data Point { x: X, y: Y }
 // One square of the grid. Carts stand on spots.
 pub data Spot { column: Column, row: Row }
 
+pub const all_spots: List<Spot> = List.filled_by(spot_count, index => Spot.at(index))
+
 pub fn squared_distance(a: Point, b: Point) -> SquaredDistance {
   (across, down) = (a.x - b.x, a.y - b.y)
   across * across + down * down

@@ -41,6 +41,10 @@ pub fn Lineup.spot_of(self, flavor: Flavor) -> Spot? {
   @carts.first_where(cart => cart.flavor == flavor)?.spot
 }
 
+pub fn Lineup.position_of(self, flavor: Flavor) -> Int? {
+  @carts.find_where(cart => cart.flavor == flavor)
+}
+
 pub fn Lineup.has(self, flavor: Flavor) -> Bool { @carts.any(cart => cart.flavor == flavor) }
 
 // The lineup after a cart is put down on a spot, or none if a rival stands there.
