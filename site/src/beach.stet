@@ -18,5 +18,5 @@ pub fn Beach.winner(self) -> Flavor? {
 
 // The beach after a cart is dropped on a spot, or none if a rival stands there.
 pub fn Beach.dropped(self, flavor: Flavor, spot: Spot) -> Beach? {
-  Beach { ..self, lineup: try @lineup.moved(flavor, spot) }
+  Beach { ..copy self, lineup: try @lineup.moved(flavor, spot) }
 }

@@ -1,0 +1,102 @@
+// The carts take turns to improve their positions, and a Race remembers how that has gone.
+import ./beach { Beach }
+import ./grid { Spot }
+import ./lineup { Flavor, Lineup }
+import ./strategy { Outcome, Stride, best_move, improves, outcome }
+
+// A race may never end, so it keeps only this many of its latest moves and positions.
+const moves_kept = 150
+const positions_kept = 1000
+
+pub data Move { flavor: Flavor, from: Spot, to: Spot, before: Outcome, after: Outcome }
+
+// A loop's length is in moves.
+pub type Pattern = open | settled | looping(length: Int)
+
+data Position { lineup: Lineup, turn: Size }
+
+pub type Race {
+  pub readonly start: Lineup,
+  pub readonly moves: List<Move> = [],
+  pub readonly move_count: Int = 0,
+  pub readonly pattern: Pattern = :open,
+  turn: Size = 0,
+  seen: List<Position> = [],
+}
+
+pub fn Race.new(start: Lineup) -> Race { Race { start } }
+
+// Moves the next cart that can do better. A cart that can't is passed over, and if they all are,
+// the race has settled.
+pub fn Race.advance(edit self, edit beach: Beach, stride: Stride) -> ignorable Move? {
+  claim if result is some(move) {
+    improves(old beach, move.flavor, move.to) and (old beach).dropped(move.flavor, move.to) == beach
+  }
+
+  claim if result is none { identical(beach, old beach) and is_settled(beach, stride) }
+
+  (mover, to) = next_move(beach, stride, @turn) else {
+    @pattern = :settled
+    return none
+  }
+
+  cart = beach.lineup.carts[mover]
+  before = outcome(beach.rule, beach.tally(), cart.flavor)
+  @remember(beach.lineup)
+  beach = beach.dropped(cart.flavor, to) else never
+  after = outcome(beach.rule, beach.tally(), cart.flavor)
+  move = Move { flavor: cart.flavor, from: cart.spot, to, before, after }
+  @turn = (mover + 1) % beach.lineup.carts.size
+  @record(move, beach.lineup)
+  move
+}
+
+// Under a new rule or stride, the carts may leave a place where they had settled or looped.
+pub fn Race.reopen(edit self) {
+  @pattern = :open
+  @seen.clear()
+}
+
+// No cart has a better spot in reach.
+spec fn is_settled(beach: Beach, stride: Stride) -> Bool {
+  every cart in beach.lineup.carts {
+    every spot: Spot {
+      not (stride.allows(cart.spot, spot) and improves(beach, cart.flavor, spot))
+    }
+  }
+}
+
+// The first cart that has a better spot, going round the lineup from `turn`, and that spot.
+fn next_move(beach: Beach, stride: Stride, turn: Size) -> (Size, Spot)? {
+  claim if result is some((mover, to)) {
+    mover < beach.lineup.carts.size and improves(beach, beach.lineup.carts[mover].flavor, to)
+  }
+
+  claim if result is none { is_settled(beach, stride) }
+
+  count = beach.lineup.carts.size
+  for mover in turn..count {
+    if best_move(beach, mover, stride) is some(to) { return (mover, to) }
+  }
+
+  for mover in 0..min(turn, count) {
+    if best_move(beach, mover, stride) is some(to) { return (mover, to) }
+  }
+
+  none
+}
+
+fn Race.remember(edit self, lineup: Lineup) {
+  @seen.push(Position { lineup, turn: @turn })
+  if @seen.size > positions_kept { @seen.remove(0) }
+}
+
+// Carts choose without chance, so once a position comes up again, it always will.
+fn Race.record(edit self, move: Move, lineup: Lineup) {
+  @move_count += 1
+  @moves.push(move)
+  if @moves.size > moves_kept { @moves.remove(0) }
+  if @seen.find_last(Position { lineup, turn: @turn }) is some(at) {
+    @pattern = :looping(@seen.size - at)
+  }
+}

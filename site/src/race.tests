@@ -1,0 +1,62 @@
+import ./helpers { cart, group, lineup_of, spot }
+
+fn three_villages() -> Beach {
+  crowd = group(1, 8, 4) + group(1, 32, 4) + group(1, 20, 22)
+  Beach { crowd, lineup: lineup_of([cart(:cherry, 20, 10), cart(:mint, 0, 0)]), rule: :single }
+}
+
+test "a cart with nothing to gain is passed over, and the race settles when none has" {
+  lineup = lineup_of([cart(:cherry, 11, 10), cart(:mint, 12, 10)])
+  var beach = Beach { crowd: group(3, 10, 10), lineup, rule: :single }
+  var race = Race(lineup)
+
+  expect race.advance(edit beach, :steps) == Move {
+    flavor: :mint,
+    from: spot(12, 10),
+    to: spot(10, 10),
+    before: Outcome { place: 2, score: 0 },
+    after: Outcome { place: 1, score: 3 },
+  }
+
+  expect race.pattern == :open
+  expect race.advance(edit beach, :steps) is none
+  expect race.pattern == :settled and race.move_count == 1 and race.start == lineup
+}
+
+test "carts take their turns in alphabetical order" {
+  lineup = lineup_of([cart(:mint, 0, 10), cart(:cherry, 39, 10), cart(:plum, 20, 0)])
+  crowd = List.filled_by(400, i => spot(i % 40, i / 40 * 2).center())
+  var beach = Beach { crowd, lineup, rule: :points }
+  var race = Race(lineup)
+  for _ in 0..4 { race.advance(edit beach, :steps) }
+  expect race.moves.map(move => move.flavor)
+    == [Flavor.cherry, Flavor.mint, Flavor.plum, Flavor.cherry]
+}
+
+test "a loop that's announced really repeats, at just that length" {
+  var beach = three_villages()
+  var race = Race(beach.lineup)
+  for _ in 0..60 {
+    if race.pattern == :open { race.advance(edit beach, :leaps) }
+  }
+
+  :looping(length) = race.pattern else panic("there's no loop")
+  at_start = beach.lineup
+  for step in 1..=length {
+    race.advance(edit beach, :leaps)
+    expect (beach.lineup == at_start) == (step == length)
+  }
+
+  race.reopen()
+  race.advance(edit beach, :leaps)
+  expect race.pattern == :open
+}
+
+test "a long race keeps only its latest moves, and still counts them all" {
+  var beach = three_villages()
+  var race = Race(beach.lineup)
+  for _ in 0..160 { race.advance(edit beach, :leaps) }
+  expect race.move_count == 160 and race.moves.size == 150
+  last = race.moves[149]
+  expect beach.lineup.spot_of(last.flavor) == last.to
+}
