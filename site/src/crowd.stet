@@ -1,0 +1,59 @@
+// Painting sunbathers onto the sand, and rubbing them out.
+import math { tau }
+import random { Rng }
+import ./grid { Point, X, Y, squared_distance }
+
+// Every spot is forecast on each stroke of the brush, and this many keeps that quick.
+pub const most_sunbathers = 400
+pub const brush_radius = 48
+
+// Towels may touch, but none can hide another.
+const elbow_room = 14
+
+// Returns false if the beach is full, or someone is in the way.
+pub fn lay_towel(edit crowd: List<Point>, place: Point) -> ignorable Bool {
+  claim crowd == if result { old crowd + [place] } else { old crowd }
+  claim if result { crowd.size <= most_sunbathers }
+
+  is_taken = crowd.any(other => squared_distance(place, other) < elbow_room * elbow_room)
+  if is_taken or crowd.size >= most_sunbathers { return false }
+  crowd.push(place)
+  true
+}
+
+// One dab of the brush brings a few sunbathers, or fewer where it's already crowded.
+pub fn dab(edit crowd: List<Point>, center: Point, edit rng: Rng) {
+  for _ in 0..3 {
+    (angle, distance) = (tau * rng.float(), F64(brush_radius) * rng.float().sqrt())
+    if offset(center, distance * angle.cos(), distance * angle.sin()) is some(place) {
+      lay_towel(edit crowd, place)
+    }
+  }
+}
+
+pub fn rub_out(edit crowd: List<Point>, center: Point) {
+  crowd.retain(sunbather => squared_distance(sunbather, center) > brush_radius * brush_radius)
+}
+
+// A group that thins out from its center. The spreads are standard deviations.
+pub data Cluster { count: Size, center: Point, spread_x: F64, spread_y: F64 }
+
+pub fn gather(edit crowd: List<Point>, cluster: Cluster, edit rng: Rng) {
+  wanted = crowd.size + cluster.count
+  for _ in 0..cluster.count * 50 {
+    if crowd.size == wanted { return }
+    (across, down) = (cluster.spread_x * rng.normal(), cluster.spread_y * rng.normal())
+    if offset(cluster.center, across, down) is some(place) { lay_towel(edit crowd, place) }
+  }
+}
+
+// The average of everyone's position.
+pub fn middle(crowd: [Point]) -> Point? {
+  if crowd.is_empty() { return none }
+  Point { x: crowd.sum(it => Int(it.x)) / crowd.size, y: crowd.sum(it => Int(it.y)) / crowd.size }
+}
+
+// Returns none if that's off the sand.
+fn offset(from: Point, across: F64, down: F64) -> Point? {
+  Point { x: try X.of(from.x + (try across.to_int())), y: try Y.of(from.y + (try down.to_int())) }
+}
