@@ -1,0 +1,101 @@
+// The sunbathers and the carts.
+import browser
+import math { pi, tau }
+import ../rules/grid { Point }
+import ../rules/lineup { Flavor }
+import ./scenery { disc, ink, slab }
+
+const skin_tones: List<Text> = ["#ffdcbd", "#f0bd93", "#d09a6a", "#9b6845", "#6d452c"]
+
+// The towel has the color of the sunbather's first choice.
+pub fn sunbather(pen: CanvasRenderingContext2D, place: Point, choice: Flavor) {
+  // Looks come from where someone lies, so they're the same in every frame without being stored.
+  quirk = (place.x * 31 + place.y * 17) % 35
+  skin = skin_tones[quirk % skin_tones.size]
+
+  pen.save()
+  pen.translate(place.x, place.y)
+  pen.rotate(F64(quirk / 5 - 3) * 0.14)
+  slab(pen, -5.8, -9.3, 11.6, 18.6, "#ffffff")
+  slab(pen, -4.9, -8.4, 9.8, 16.8, choice.color)
+  slab(pen, -1.9, -2.4, 3.8, 9.2, skin)
+  disc(pen, 0.0, -4.6, 2.3, skin)
+  pen.fill_style = "#ffffff"
+  pen.fill_rect(-1.9, 1.2, 3.8, 2.2)
+  pen.restore()
+}
+
+// The cart's box is centered on x and y. A lift raises it off its shadow.
+pub fn cart(pen: CanvasRenderingContext2D, flavor: Flavor, x: F64, y: F64, lift: F64 = 0.0) {
+  pen.save()
+  pen.translate(x, y)
+  pen.begin_path()
+  pen.ellipse(0, 15, 20, 5, 0, 0, tau)
+  pen.fill_style = "rgb(60 40 10 / 0.25)"
+  pen.fill()
+
+  pen.translate(0, -lift)
+  pen.stroke_style = ink
+  pen.line_width = 1.5
+  pen.line_join = :round
+  slab(pen, -1.0, -26.0, 2.0, 18.0, ink)
+  parasol(pen, flavor)
+  icebox(pen, flavor)
+  pen.restore()
+}
+
+fn icebox(pen: CanvasRenderingContext2D, flavor: Flavor) {
+  slab(pen, -16.0, -10.0, 32.0, 21.0, flavor.color)
+  pen.stroke()
+  for side in [-1.0, 1.0] {
+    disc(pen, side * 10.0, 12.0, 4.6, ink)
+    disc(pen, side * 10.0, 12.0, 2.0, "#ffffff")
+  }
+
+  // The initial tells carts apart for anyone who can't tell their colors apart.
+  pen.font = "bold 15px system-ui, sans-serif"
+  pen.text_align = :center
+  pen.fill_style = "#ffffff"
+  pen.fill_text(flavor.label.first_bytes(1), -6, 6)
+  cone(pen, 7.5, -2.5)
+}
+
+fn cone(pen: CanvasRenderingContext2D, x: F64, y: F64) {
+  pen.begin_path()
+  pen.move_to(x - 3.4, y + 1.0)
+  pen.line_to(x + 3.4, y + 1.0)
+  pen.line_to(x, y + 10.0)
+  pen.fill_style = "#ffd58a"
+  pen.fill()
+  disc(pen, x, y - 1.0, 3.8, "#ffffff")
+}
+
+fn parasol(pen: CanvasRenderingContext2D, flavor: Flavor) {
+  dome(pen, 4.5 * 5.0, flavor.color)
+  pen.stroke()
+  dome(pen, 4.5 * 3.0, "#ffffff")
+  dome(pen, 4.5, flavor.color)
+}
+
+fn dome(pen: CanvasRenderingContext2D, half_width: F64, color: Str) {
+  pen.begin_path()
+  pen.ellipse(0, -19, half_width, 15, 0, pi, tau)
+  pen.close_path()
+  pen.fill_style = color
+  pen.fill()
+}
+
+// The winner wears this on top of its parasol.
+pub fn crown(pen: CanvasRenderingContext2D, x: F64, y: F64) {
+  pen.begin_path()
+  for (across, up) in [(-8, 0), (-10, 12), (-4, 7), (0, 15), (4, 7), (10, 12), (8, 0)] {
+    pen.line_to(x + F64(across), y - 33.0 - F64(up))
+  }
+
+  pen.close_path()
+  pen.fill_style = "#ffd21f"
+  pen.fill()
+  pen.stroke_style = ink
+  pen.line_width = 1.5
+  pen.stroke()
+}

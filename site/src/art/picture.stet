@@ -1,0 +1,50 @@
+// Puts the whole picture together, from back to front.
+import browser
+import ../rules/ballot { favorite }
+import ../rules/beach { Beach }
+import ./figures
+import ./scenery
+
+// All that the picture depends on, so that it's drawn again just when one of these changes.
+pub data Picture { beach: Beach }
+
+// Gives a canvas one pixel for each of the screen's, and a pen for which it's `width` units across.
+pub fn sharp_pen(canvas: HTMLCanvasElement, width: F64, height: F64) -> CanvasRenderingContext2D? {
+  scale = F64(canvas.client_width) * window.device_pixel_ratio / width
+  across = (width * scale).round().to_int_clamped(1, 8000)
+  if canvas.width != across {
+    canvas.width = across
+    canvas.height = (height * scale).round().to_int_clamped(1, 8000)
+  }
+
+  pen = try canvas.get_context("2d")
+  pen.set_transform(F64(canvas.width) / width, 0, 0, F64(canvas.height) / height, 0, 0)
+  pen
+}
+
+pub fn Picture.draw(self, canvas: HTMLCanvasElement) {
+  pen = sharp_pen(canvas, scenery.width, scenery.height) else return
+  pen.translate(scenery.left, scenery.top)
+  scenery.draw(pen)
+  @draw_crowd(pen)
+  @draw_carts(pen)
+}
+
+fn Picture.draw_crowd(self, pen: CanvasRenderingContext2D) {
+  for sunbather in @beach.crowd {
+    figures.sunbather(
+      pen,
+      sunbather,
+      @beach.lineup.carts[favorite(sunbather, @beach.lineup)].flavor,
+    )
+  }
+}
+
+fn Picture.draw_carts(self, pen: CanvasRenderingContext2D) {
+  winner = @beach.winner()
+  for cart in @beach.lineup.carts.sorted_by(cart => cart.spot.row) {
+    (x, y) = (F64(cart.spot.center().x), F64(cart.spot.center().y))
+    figures.cart(pen, cart.flavor, x, y)
+    if winner == cart.flavor { figures.crown(pen, x, y) }
+  }
+}

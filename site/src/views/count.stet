@@ -1,0 +1,46 @@
+// The result of the vote, from first place to last.
+import ../rules/election { Standing, standings, winner }
+import ../state/editor
+import ../words
+import ./scoop { Scoop }
+
+live tally = editor.beach.tally()
+live rule = editor.beach.rule
+
+pub view Count() {
+  <section class="count">
+    <header>
+      <h2>"The count"</h2>
+      <small>{@tally.ballots.with_noun("ballot", "ballots")}</small>
+    </header>
+    <ol>
+      for at, standing in standings(@rule, @tally) key standing.cart.flavor {
+        <Row standing={standing} place={at + 1}/>
+      }
+    </ol>
+    <p class="one-on-one">{words.one_on_one(@tally, winner(@rule, @tally))}</p>
+  </section>
+}
+
+view Row(standing: Standing, place: Int) {
+  live flavor = standing.cart.flavor
+
+  // A full bar is a first choice on every ballot.
+  live best_score = @tally.ballots * if @rule == :points { @tally.carts.size - 1 } else { 1 }
+  live percent = 100.0 * F64(standing.score) / F64(max(@best_score, 1))
+
+  <li>
+    <span class="name"><Scoop flavor={@flavor}/>{@flavor.label}</span>
+    <div class="result">
+      <span class="score">
+        <strong>{words.score(@rule, standing.score)}</strong>
+        if words.round_note(@rule, @tally, standing, place) is some(note) {
+          <small>" {note}"</small>
+        }
+      </span>
+      <div class="bar">
+        <div style.width="{@percent.round_to(1)}%" style.background-color={@flavor.color}></div>
+      </div>
+    </div>
+  </li>
+}
