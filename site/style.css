@@ -9,7 +9,7 @@
   --sand: #f9ebc8;
 }
 
-body { background: light-dark(#fffaf0, var(--background)) }
+html, body { background: light-dark(#fffaf0, var(--background)) }
 
 h2 { margin: 0; font-size: 1rem }
 
@@ -51,7 +51,23 @@ aside header { display: flex; align-items: baseline; justify-content: space-betw
   box-shadow: 0 0 0 1px var(--border), 0 8px 24px rgb(90 60 10 / 0.1);
 }
 
-#beach { display: block; width: 100%; aspect-ratio: 996 / 672; background: var(--sand) }
+#beach {
+  display: block;
+  width: 100%;
+  aspect-ratio: 996 / 672;
+  background: var(--sand);
+  touch-action: none;
+  user-select: none;
+}
+
+#beach.grabbable { cursor: grab }
+#beach.carrying { cursor: grabbing }
+
+.caption { display: flex; align-items: center; gap: 0.7rem; min-height: 3.6rem; padding: 0.4rem 1rem }
+.caption p { display: grid; margin: 0; line-height: 1.35 }
+.caption small { color: var(--muted-foreground) }
+.caption .scoop { width: 1.9rem; height: 1.9rem }
+.caption .scoop svg { width: 1.15rem; height: 1.15rem }
 
 /* The voting rules */
 
@@ -76,7 +92,9 @@ aside header { display: flex; align-items: baseline; justify-content: space-betw
 
 .count ol { display: grid; gap: 0.15rem; margin: 0; padding: 0; list-style: none }
 .count li { display: grid; grid-template-columns: 7.25rem 1fr auto; align-items: center; gap: 0.5rem }
-.name { display: flex; align-items: center; gap: 0.4rem }
+.name { display: flex; justify-content: start; align-items: center; gap: 0.4rem; padding: 0.35rem 0.45rem; border-radius: 8px }
+.name:hover { background: var(--accent) }
+.name[aria-pressed="true"] { background: var(--card); box-shadow: 0 0 0 1px var(--input) }
 .score { font-size: 0.875rem; font-variant-numeric: tabular-nums }
 .bar { height: 6px; overflow: hidden; border-radius: 3px; background: var(--accent) }
 .bar div { height: 100%; border-radius: 3px; transition: width 200ms }

@@ -1,5 +1,8 @@
 // Ice Cream Cart Politics: where on a beach would a cart win a vote?
 import icons { Icon }
+import widgets/tooltips
+import ./state/editor
+import ./views/caption { Caption }
 import ./views/count { Count }
 import ./views/rule_picker { RulePicker }
 import ./views/stage { Stage }
@@ -12,11 +15,30 @@ view Page() {
         <h1>"Ice Cream Cart Politics"</h1>
         <p>"Everyone votes for the nearest cart. Where should a cart stand to win?"</p>
       </hgroup>
+      <button
+        class="ghost icon"
+        aria-label="Undo"
+        data-tip="Undo"
+        disabled={not editor.history.can_undo()}
+        on.click={editor.go_back()}
+      >
+        <Icon name={icons.undo_2}/>
+      </button>
+      <button
+        class="ghost icon"
+        aria-label="Redo"
+        data-tip="Redo"
+        disabled={not editor.history.can_redo()}
+        on.click={editor.go_forward()}
+      >
+        <Icon name={icons.redo_2}/>
+      </button>
     </header>
-    <section class="stage" aria-label="Beach"><Stage/></section>
+    <section class="stage" aria-label="Beach"><Stage/><Caption/></section>
     <aside>
       <RulePicker/>
       <Count/>
     </aside>
+    <tooltips.Tooltips/>
   </main>
 }

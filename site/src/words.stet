@@ -1,5 +1,6 @@
 // What the page says about an election.
 import ./rules/election { Rule, Standing }
+import ./rules/grid { spot_count }
 import ./rules/lineup { Flavor }
 import ./rules/tally { Tally }
 
@@ -25,6 +26,11 @@ pub fn score(rule: Rule, count: Int) -> Text {
   } else {
     count.with_noun("vote", "votes")
   }
+}
+
+pub fn winning_spots(flavor: Flavor, count: Int) -> Text {
+  if count == 0 { return "{flavor.label} can't win from any spot." }
+  "{flavor.label} would win from {count} of the {spot_count.with_commas()} spots."
 }
 
 // In a runoff, the scores alone don't say which round they're from.

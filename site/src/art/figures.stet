@@ -25,16 +25,25 @@ pub fn sunbather(pen: CanvasRenderingContext2D, place: Point, choice: Flavor) {
   pen.restore()
 }
 
-// The cart's box is centered on x and y. A lift raises it off its shadow.
-pub fn cart(pen: CanvasRenderingContext2D, flavor: Flavor, x: F64, y: F64, lift: F64 = 0.0) {
+// A pale patch, so that a cart stands out from a crowd of its own color.
+pub fn clearing(pen: CanvasRenderingContext2D, x: F64, y: F64, is_chosen: Bool) {
+  disc(
+    pen,
+    x,
+    y - 8.0,
+    32.0,
+    if is_chosen { "rgb(255 255 255 / 0.8)" } else { "rgb(255 250 235 / 0.6)" },
+  )
+  if not is_chosen { return }
+  pen.stroke_style = ink
+  pen.line_width = 1.5
+  pen.stroke()
+}
+
+// The cart's box is centered on x and y.
+pub fn cart(pen: CanvasRenderingContext2D, flavor: Flavor, x: F64, y: F64) {
   pen.save()
   pen.translate(x, y)
-  pen.begin_path()
-  pen.ellipse(0, 15, 20, 5, 0, 0, tau)
-  pen.fill_style = "rgb(60 40 10 / 0.25)"
-  pen.fill()
-
-  pen.translate(0, -lift)
   pen.stroke_style = ink
   pen.line_width = 1.5
   pen.line_join = :round
@@ -71,9 +80,9 @@ fn cone(pen: CanvasRenderingContext2D, x: F64, y: F64) {
 }
 
 fn parasol(pen: CanvasRenderingContext2D, flavor: Flavor) {
-  dome(pen, 4.5 * 5.0, flavor.color)
+  dome(pen, 22.5, flavor.color)
   pen.stroke()
-  dome(pen, 4.5 * 3.0, "#ffffff")
+  dome(pen, 13.5, "#ffffff")
   dome(pen, 4.5, flavor.color)
 }
 

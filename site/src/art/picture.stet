@@ -2,11 +2,14 @@
 import browser
 import ../rules/ballot { favorite }
 import ../rules/beach { Beach }
+import ../rules/forecast { Forecast }
 import ./figures
+import ./map
+import ./marks
 import ./scenery
 
 // All that the picture depends on, so that it's drawn again just when one of these changes.
-pub data Picture { beach: Beach }
+pub data Picture { beach: Beach, forecast: Forecast?, is_carrying: Bool }
 
 // Gives a canvas one pixel for each of the screen's, and a pen for which it's `width` units across.
 pub fn sharp_pen(canvas: HTMLCanvasElement, width: F64, height: F64) -> CanvasRenderingContext2D? {
@@ -26,6 +29,7 @@ pub fn Picture.draw(self, canvas: HTMLCanvasElement) {
   pen = sharp_pen(canvas, scenery.width, scenery.height) else return
   pen.translate(scenery.left, scenery.top)
   scenery.draw(pen)
+  if @forecast is some(forecast) { map.draw(pen, forecast, @beach.rule, gap: 1.2) }
   @draw_crowd(pen)
   @draw_carts(pen)
 }
@@ -44,7 +48,10 @@ fn Picture.draw_carts(self, pen: CanvasRenderingContext2D) {
   winner = @beach.winner()
   for cart in @beach.lineup.carts.sorted_by(cart => cart.spot.row) {
     (x, y) = (F64(cart.spot.center().x), F64(cart.spot.center().y))
-    figures.cart(pen, cart.flavor, x, y)
-    if winner == cart.flavor { figures.crown(pen, x, y) }
+    is_chosen = @forecast?.flavor == cart.flavor
+    lift = if is_chosen and @is_carrying { 26.0 } else { 0.0 }
+    if lift > 0.0 { marks.landing(pen, cart.spot) } else { figures.clearing(pen, x, y, is_chosen) }
+    figures.cart(pen, cart.flavor, x, y - lift)
+    if winner == cart.flavor { figures.crown(pen, x, y - lift) }
   }
 }

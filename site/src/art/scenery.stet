@@ -10,6 +10,15 @@ pub const top = 58.0
 pub const width = F64(grid.width) + 2.0 * left
 pub const height = F64(grid.height) + top + 14.0
 
+// The point of the sand that's nearest to a pointer on the picture.
+pub fn point_under(event: PointerEvent) -> grid.Point {
+  scale = width / event.width
+  grid.Point {
+    x: (event.x * scale - left).to_int_clamped(0, grid.width - 1),
+    y: (event.y * scale - top).to_int_clamped(0, grid.height - 1),
+  }
+}
+
 pub const sand = "#f9ebc8"
 pub const ink = "#33261c"
 

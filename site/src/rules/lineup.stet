@@ -2,13 +2,13 @@
 import ./grid { Spot }
 
 // Flavors are in alphabetical order, which is the order that settles every tie.
-pub table Flavor | label: Str  | color: Literal {
-  blueberry      | "Blueberry" | "#2f6bdc"
-  cherry         | "Cherry"    | "#dc2f55"
-  mint           | "Mint"      | "#0a9c78"
-  orange         | "Orange"    | "#ee7a08"
-  plum           | "Plum"      | "#9440c8"
-  toffee         | "Toffee"    | "#70492b"
+pub table Flavor | label: Str  | color: Literal | bright: Str | pale: Str {
+  blueberry      | "Blueberry" | "#2f6bdc"      | "#8fb6fb"   | "#e2e9f3"
+  cherry         | "Cherry"    | "#dc2f55"      | "#fb93a6"   | "#fce0d8"
+  mint           | "Mint"      | "#0a9c78"      | "#6ddab4"   | "#e0f0d6"
+  orange         | "Orange"    | "#ee7a08"      | "#ffb45c"   | "#ffe3b8"
+  plum           | "Plum"      | "#9440c8"      | "#cc9df0"   | "#eee1ee"
+  toffee         | "Toffee"    | "#70492b"      | "#c29a70"   | "#e6d8c0"
 }
 
 pub data Cart { key flavor: Flavor, spot: Spot }

@@ -1,10 +1,12 @@
 // The result of the vote, from first place to last.
 import ../rules/election { Standing, standings, winner }
+import ../state/carts
 import ../state/editor
+import ../state/hand
 import ../words
 import ./scoop { Scoop }
 
-live tally = editor.beach.tally()
+live tally = hand.shown.tally()
 live rule = editor.beach.rule
 
 pub view Count() {
@@ -24,13 +26,22 @@ pub view Count() {
 
 view Row(standing: Standing, place: Int) {
   live flavor = standing.cart.flavor
+  live is_picked_up = carts.is_map_shown and carts.chosen == @flavor
 
   // A full bar is a first choice on every ballot.
   live best_score = @tally.ballots * if @rule == :points { @tally.carts.size - 1 } else { 1 }
   live percent = 100.0 * F64(standing.score) / F64(max(@best_score, 1))
 
   <li>
-    <span class="name"><Scoop flavor={@flavor}/>{@flavor.label}</span>
+    <button
+      class="plain name"
+      aria-label="Pick up {@flavor.label}"
+      aria-pressed={@is_picked_up}
+      on.click={if @is_picked_up { carts.hide_map() } else { carts.pick_up(@flavor) }}
+    >
+      <Scoop flavor={@flavor}/>
+      {@flavor.label}
+    </button>
     <div class="result">
       <span class="score">
         <strong>{words.score(@rule, standing.score)}</strong>

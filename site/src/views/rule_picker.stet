@@ -1,11 +1,12 @@
 // The three voting rules side by side, each with its winner.
 import ../rules/election { Rule, winner }
 import ../state/editor
+import ../state/hand
 import ../words
 import ./scoop { Scoop }
 
 pub view RulePicker() {
-  live tally = editor.beach.tally()
+  live tally = hand.shown.tally()
 
   <section class="rules" role="radiogroup" aria-labelledby="rules-title">
     <h2 id="rules-title">"Voting rule"</h2>

@@ -1,11 +1,18 @@
 // The canvas.
 import browser
 import ../art/picture { Picture }
-import ../state/editor
+import ../art/scenery { point_under }
+import ../state/carts
+import ../state/hand
 import ../words
 
 pub view Stage() {
-  live picture = Picture { beach: editor.beach }
+  live picture = Picture {
+    beach: hand.shown,
+    forecast: if carts.is_map_shown { carts.forecast } else { none },
+    is_carrying: hand.is_carrying,
+  }
+
   var resizes = 0
 
   task paint {
@@ -18,7 +25,14 @@ pub view Stage() {
   <canvas
     id="beach"
     role="img"
-    aria-label="The beach. {words.verdict(editor.beach.winner())}."
+    aria-label="The beach. {words.verdict(hand.shown.winner())}."
+    class.grabbable={hand.is_over_cart}
+    class.carrying={hand.is_carrying}
+    on.pointerdown={if event.button == 0 { hand.press(event.id, point_under(event)) }}
+    on.pointermove={hand.move(event.id, point_under(event))}
+    on.pointerup={hand.lift(event.id)}
+    on.pointercancel={hand.lose(event.id)}
+    on.pointerleave={hand.leave()}
     on.mount={ResizeObserver(_ => @resizes += 1).observe(element)}
   ></canvas>
 }
