@@ -39,6 +39,7 @@ main {
 
 aside { grid-area: aside; display: grid; gap: 0.9rem }
 aside section { display: grid; gap: 0.4rem }
+aside header small { color: var(--muted-foreground) }
 aside header { display: flex; align-items: baseline; justify-content: space-between; gap: 0.5rem }
 
 /* The beach */
@@ -88,7 +89,23 @@ aside header { display: flex; align-items: baseline; justify-content: space-betw
 .about { display: grid; flex: 1; gap: 0.1rem; line-height: 1.25 }
 .verdict { display: flex; align-items: center; gap: 0.35rem; min-height: 1.25rem; font-size: 0.875rem }
 
+.thumbnail { position: relative; flex: none; width: 7.25rem }
+.thumbnail canvas { display: block; width: 100%; border-radius: 8px }
+
+.thumbnail small {
+  position: absolute;
+  inset: auto 3px 3px auto;
+  padding: 0 0.3rem;
+  border-radius: 5px;
+  background: rgb(255 255 255 / 0.85);
+  color: #33261c;
+  font-size: 0.7rem;
+  line-height: 1.35;
+}
+
 /* The count */
+
+.count .end { margin-inline-start: auto }
 
 .count ol { display: grid; gap: 0.15rem; margin: 0; padding: 0; list-style: none }
 .count li { display: grid; grid-template-columns: 7.25rem 1fr auto; align-items: center; gap: 0.5rem }

@@ -2,7 +2,11 @@
 import browser
 import ../rules/ballot { favorite }
 import ../rules/beach { Beach }
+import ../rules/crowd
+import ../rules/election { Rule }
 import ../rules/forecast { Forecast }
+import ../rules/grid
+import ../rules/lineup { Lineup }
 import ./figures
 import ./map
 import ./marks
@@ -12,7 +16,7 @@ import ./scenery
 pub data Picture { beach: Beach, forecast: Forecast?, is_carrying: Bool }
 
 // Gives a canvas one pixel for each of the screen's, and a pen for which it's `width` units across.
-pub fn sharp_pen(canvas: HTMLCanvasElement, width: F64, height: F64) -> CanvasRenderingContext2D? {
+fn sharp_pen(canvas: HTMLCanvasElement, width: F64, height: F64) -> CanvasRenderingContext2D? {
   scale = F64(canvas.client_width) * window.device_pixel_ratio / width
   across = (width * scale).round().to_int_clamped(1, 8000)
   if canvas.width != across {
@@ -31,6 +35,7 @@ pub fn Picture.draw(self, canvas: HTMLCanvasElement) {
   scenery.draw(pen)
   if @forecast is some(forecast) { map.draw(pen, forecast, @beach.rule, gap: 1.2) }
   @draw_crowd(pen)
+  if crowd.middle(@beach.crowd) is some(middle) { marks.middle(pen, middle) }
   @draw_carts(pen)
 }
 
@@ -53,5 +58,20 @@ fn Picture.draw_carts(self, pen: CanvasRenderingContext2D) {
     if lift > 0.0 { marks.landing(pen, cart.spot) } else { figures.clearing(pen, x, y, is_chosen) }
     figures.cart(pen, cart.flavor, x, y - lift)
     if winner == cart.flavor { figures.crown(pen, x, y - lift) }
+  }
+}
+
+// A small map, with a dot for each cart.
+pub fn draw_thumbnail(canvas: HTMLCanvasElement, forecast: Forecast, rule: Rule, lineup: Lineup) {
+  pen = canvas.get_context("2d") else return
+  scale = F64(canvas.width) / F64(grid.width)
+  pen.set_transform(scale, 0, 0, scale, 0, 0)
+  pen.fill_style = scenery.sand
+  pen.fill_rect(0, 0, grid.width, grid.height)
+  map.draw(pen, forecast, rule)
+  for cart in lineup.carts {
+    (x, y) = (F64(cart.spot.center().x), F64(cart.spot.center().y))
+    scenery.disc(pen, x, y, 32.0, "#ffffff")
+    scenery.disc(pen, x, y, 23.0, cart.flavor.color)
   }
 }

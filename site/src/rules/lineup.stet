@@ -1,5 +1,5 @@
 // The carts that are on the beach, and where they stand.
-import ./grid { Spot }
+import ./grid { Column, Spot }
 
 // Flavors are in alphabetical order, which is the order that settles every tie.
 pub table Flavor | label: Str  | color: Literal | bright: Str | pale: Str {
@@ -68,4 +68,12 @@ pub fn Lineup.added(self, cart: Cart) -> Lineup? { Lineup.of(@carts + [cart]) }
 // Returns none if too few carts would be left.
 pub fn Lineup.without(self, flavor: Flavor) -> Lineup? {
   Lineup.of(@carts.filter(cart => cart.flavor != flavor))
+}
+
+// A free spot at the back of the beach, for a new cart. There are more of these than there are
+// carts.
+pub fn Lineup.parking_spot(self) -> Spot {
+  columns: [Column] = [20, 16, 24, 12, 28, 8, 32]
+  bays = columns.map(column => Spot { column, row: 23 })
+  bays.first_where(bay => @carts.all(cart => cart.spot != bay)) else panic("every bay is taken")
 }

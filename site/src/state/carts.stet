@@ -1,6 +1,6 @@
 // The cart that's been picked up, and its map of winning spots.
 import ../rules/forecast { Forecast }
-import ../rules/lineup { Flavor }
+import ../rules/lineup { Cart, Flavor, fewest_carts }
 import ./editor
 import ./hand
 
@@ -25,4 +25,19 @@ pub fn pick_up(flavor: Flavor) {
 pub fn hide_map() {
   hand.cancel()
   @is_map_shown = false
+}
+
+pub live can_add = @lineup.carts.size < Flavor.all.size
+pub live can_remove = @lineup.carts.size > fewest_carts
+
+// The new cart arrives already picked up, so that its map shows where to put it.
+pub fn add() {
+  flavor = Flavor.all.first_where(each => not @lineup.has(each)) else return
+  next = @lineup.added(Cart { flavor, spot: @lineup.parking_spot() }) else return
+  editor.set_lineup(next)
+  pick_up(flavor)
+}
+
+pub fn remove(flavor: Flavor) {
+  if @lineup.without(flavor) is some(next) { editor.set_lineup(next) }
 }

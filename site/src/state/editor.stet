@@ -2,6 +2,7 @@
 import extra/undo
 import ../rules/beach { Beach }
 import ../rules/election { Rule }
+import ../rules/lineup { Lineup }
 import ../rules/scenes { Scene }
 import ./hand
 
@@ -14,6 +15,8 @@ pub fn change(take next: Beach) {
 }
 
 pub fn set_rule(rule: Rule) { change(Beach { ..@beach, rule }) }
+
+pub fn set_lineup(lineup: Lineup) { change(Beach { ..@beach, lineup }) }
 
 pub fn go_back() {
   hand.cancel()

@@ -1,4 +1,5 @@
 // The result of the vote, from first place to last.
+import icons { Icon }
 import ../rules/election { Standing, standings, winner }
 import ../state/carts
 import ../state/editor
@@ -14,8 +15,11 @@ pub view Count() {
     <header>
       <h2>"The count"</h2>
       <small>{@tally.ballots.with_noun("ballot", "ballots")}</small>
+      <button class="small end" disabled={not carts.can_add} on.click={carts.add()}>
+        <Icon name={icons.plus}/>"Add a cart"
+      </button>
     </header>
-    <ol>
+    <ol tabindex="-1">
       for at, standing in standings(@rule, @tally) key standing.cart.flavor {
         <Row standing={standing} place={at + 1}/>
       }
@@ -53,5 +57,14 @@ view Row(standing: Standing, place: Int) {
         <div style.width="{@percent.round_to(1)}%" style.background-color={@flavor.color}></div>
       </div>
     </div>
+    <button
+      class="ghost icon small"
+      aria-label="Send {@flavor.label} home"
+      data-tip="Send {@flavor.label} home"
+      disabled={not carts.can_remove}
+      on.click={carts.remove(@flavor)}
+    >
+      <Icon name={icons.x}/>
+    </button>
   </li>
 }

@@ -1,4 +1,5 @@
 import test_tabs { css, open_tab }
+import ./driving { count, headline, opening_count }
 
 with test_tabs
 
@@ -20,4 +21,21 @@ test "the count follows the rule" {
     == ["Mint 232 points", "Blueberry 173 points", "Cherry 162 points"]
   expect tab.is_visible("Mint would beat every rival one on one, too.")
   expect tab.texts(css(".verdict")) == ["Blueberry wins", "Cherry wins", "Mint wins"]
+}
+
+test "there are from two carts to six, and a new one arrives picked up" {
+  set_time_limit(2m)
+  tab = open_tab("/")
+  tab.click("Add a cart")
+  expect headline(tab).starts_with("Orange")
+  tab.click("Add a cart")
+  tab.click("Add a cart")
+  expect count(tab).size == 6 and tab.is_disabled("Add a cart")
+
+  for name in ["Toffee", "Orange", "Plum"] { tab.click("Send {name} home") }
+  expect count(tab) == opening_count and headline(tab).starts_with("Blueberry")
+
+  tab.click("Send Mint home")
+  expect count(tab) == ["Cherry 96 votes", "Blueberry 93 votes"]
+  expect tab.is_disabled("Send Cherry home") and tab.is_disabled("Send Blueberry home")
 }

@@ -17,7 +17,6 @@ test "picking up a cart shows its map, and a click alone doesn't move it" {
   expect headline(tab) == "Mint would win from 398 of the 1,000 spots."
 }
 
-// 235, 200.
 fn is_bright_blue(tab: BrowserTab, column: Int, row: Int) -> Bool {
   is_close(color(tab, F64(column), F64(row)), 0x8f, 0xb6, 0xfb)
 }
