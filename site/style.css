@@ -52,6 +52,22 @@ aside header { display: flex; align-items: baseline; justify-content: space-betw
   box-shadow: 0 0 0 1px var(--border), 0 8px 24px rgb(90 60 10 / 0.1);
 }
 
+/* The toolbar floats on the sea, which the canvas continues. */
+.toolbar {
+  display: flex;
+  flex-wrap: wrap;
+  justify-content: space-between;
+  gap: 0.5rem;
+  padding: 0.6rem 0.75rem 0;
+  background: var(--sea);
+}
+
+.pills { display: flex; gap: 2px; padding: 3px; border-radius: 99px; background: #0d5f73 }
+.pills button { min-height: 2rem; padding-inline: 0.75rem; border: 0; border-radius: 99px; background: none; box-shadow: none; color: white }
+.pills button:hover:enabled { background: rgb(255 255 255 / 0.16) }
+.pills button:focus-visible { outline: 2px solid #ffd21f }
+.pills button[aria-pressed="true"]:enabled { background: white; color: #0b4a5a }
+
 #beach {
   display: block;
   width: 100%;
@@ -61,6 +77,7 @@ aside header { display: flex; align-items: baseline; justify-content: space-betw
   user-select: none;
 }
 
+#beach.aiming { cursor: crosshair }
 #beach.grabbable { cursor: grab }
 #beach.carrying { cursor: grabbing }
 

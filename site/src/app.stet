@@ -6,6 +6,7 @@ import ./views/caption { Caption }
 import ./views/count { Count }
 import ./views/rule_picker { RulePicker }
 import ./views/stage { Stage }
+import ./views/tools { Tools }
 
 view Page() {
   <main>
@@ -34,7 +35,9 @@ view Page() {
         <Icon name={icons.redo_2}/>
       </button>
     </header>
-    <section class="stage" aria-label="Beach"><Stage/><Caption/></section>
+    <section class="stage" aria-label="Beach">
+      <div class="toolbar"><Tools/></div><Stage/><Caption/>
+    </section>
     <aside>
       <RulePicker/>
       <Count/>

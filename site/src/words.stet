@@ -1,7 +1,7 @@
 // What the page says about an election.
 import ./rules/election { Rule, Standing }
 import ./rules/grid { spot_count }
-import ./rules/lineup { Flavor }
+import ./rules/lineup { Cart, Flavor }
 import ./rules/tally { Tally }
 
 pub table rule_title(rule: Rule) -> Str {
@@ -31,6 +31,10 @@ pub fn score(rule: Rule, count: Int) -> Text {
 pub fn winning_spots(flavor: Flavor, count: Int) -> Text {
   if count == 0 { return "{flavor.label} can't win from any spot." }
   "{flavor.label} would win from {count} of the {spot_count.with_commas()} spots."
+}
+
+pub fn ballot(choices: [Cart]) -> Text {
+  List.filled_by(choices.size, at => "{at + 1}. {choices[at].flavor.label}").join(", ")
 }
 
 // In a runoff, the scores alone don't say which round they're from.

@@ -1,7 +1,10 @@
 // Marks on the sand that guide the eye.
 import browser
+import math { tau }
+import ../rules/crowd { brush_radius }
+import ../rules/lineup { Cart }
 import ../rules/grid { Point, Spot, spot_size }
-import ./scenery { ink }
+import ./scenery { disc, ink }
 
 // Frames the spot where the cart that's being carried would come down.
 pub fn landing(pen: CanvasRenderingContext2D, spot: Spot) {
@@ -18,13 +21,42 @@ pub fn middle(pen: CanvasRenderingContext2D, at: Point) {
   }
 
   haloed_stroke(pen, ink, 2.5)
+  label(pen, "middle", at.x, at.y + 22)
+}
+
+pub fn brush(pen: CanvasRenderingContext2D, at: Point) {
+  pen.begin_path()
+  pen.arc(at.x, at.y, brush_radius, 0, tau)
+  haloed_stroke(pen, ink, 1.5)
+}
+
+// A numbered line from a sunbather to each cart on their ballot.
+pub fn ballot(pen: CanvasRenderingContext2D, voter: Point, ranking: [Cart]) {
+  for rank, cart in reverse ranking {
+    pen.begin_path()
+    pen.move_to(voter.x, voter.y)
+    pen.line_to(cart.spot.center().x, cart.spot.center().y)
+    haloed_stroke(pen, cart.flavor.color, if rank == 0 { 5.0 } else { 2.0 })
+  }
+
+  disc(pen, F64(voter.x), F64(voter.y), 15.0, "#ffffff")
+  pen.stroke()
+  for rank, cart in ranking {
+    (x, y) = ((voter.x + cart.spot.center().x) / 2, (voter.y + cart.spot.center().y) / 2)
+    disc(pen, F64(x), F64(y), 11.0, "#ffffff")
+    haloed_stroke(pen, cart.flavor.color, 2.0)
+    label(pen, "{rank + 1}", x, y + 5)
+  }
+}
+
+fn label(pen: CanvasRenderingContext2D, text: Str, x: Int, y: Int) {
   pen.font = "bold 13px system-ui, sans-serif"
   pen.text_align = :center
   pen.stroke_style = "#ffffff"
   pen.line_width = 3.5
-  pen.stroke_text("middle", at.x, at.y + 22)
+  pen.stroke_text(text, x, y)
   pen.fill_style = ink
-  pen.fill_text("middle", at.x, at.y + 22)
+  pen.fill_text(text, x, y)
 }
 
 // A white edge keeps a line clear over any tint.

@@ -1,11 +1,11 @@
 // Puts the whole picture together, from back to front.
 import browser
-import ../rules/ballot { favorite }
+import ../rules/ballot { favorite, ranking }
 import ../rules/beach { Beach }
 import ../rules/crowd
 import ../rules/election { Rule }
 import ../rules/forecast { Forecast }
-import ../rules/grid
+import ../rules/grid { Point }
 import ../rules/lineup { Lineup }
 import ./figures
 import ./map
@@ -13,7 +13,13 @@ import ./marks
 import ./scenery
 
 // All that the picture depends on, so that it's drawn again just when one of these changes.
-pub data Picture { beach: Beach, forecast: Forecast?, is_carrying: Bool }
+pub data Picture {
+  beach: Beach,
+  forecast: Forecast?,
+  is_carrying: Bool,
+  brush: Point?,
+  voter: Point?,
+}
 
 // Gives a canvas one pixel for each of the screen's, and a pen for which it's `width` units across.
 fn sharp_pen(canvas: HTMLCanvasElement, width: F64, height: F64) -> CanvasRenderingContext2D? {
@@ -36,7 +42,9 @@ pub fn Picture.draw(self, canvas: HTMLCanvasElement) {
   if @forecast is some(forecast) { map.draw(pen, forecast, @beach.rule, gap: 1.2) }
   @draw_crowd(pen)
   if crowd.middle(@beach.crowd) is some(middle) { marks.middle(pen, middle) }
+  if @voter is some(voter) { @draw_ballot(pen, voter) }
   @draw_carts(pen)
+  if @brush is some(at) { marks.brush(pen, at) }
 }
 
 fn Picture.draw_crowd(self, pen: CanvasRenderingContext2D) {
@@ -47,6 +55,12 @@ fn Picture.draw_crowd(self, pen: CanvasRenderingContext2D) {
       @beach.lineup.carts[favorite(sunbather, @beach.lineup)].flavor,
     )
   }
+}
+
+fn Picture.draw_ballot(self, pen: CanvasRenderingContext2D, voter: Point) {
+  choices = ranking(voter, @beach.lineup)
+  marks.ballot(pen, voter, choices)
+  figures.sunbather(pen, voter, choices[0].flavor)
 }
 
 fn Picture.draw_carts(self, pen: CanvasRenderingContext2D) {

@@ -35,6 +35,19 @@ pub fn rub_out(edit crowd: List<Point>, center: Point) {
   crowd.retain(sunbather => squared_distance(sunbather, center) > brush_radius * brush_radius)
 }
 
+// Where to use the brush as it goes from one point to another, so that a quick stroke has no gaps.
+pub fn dabs_between(from: Point, to: Point) -> List<Point> {
+  count = max((to.x - from.x).abs(), (to.y - from.y).abs()).ceil_div(brush_radius / 3)
+  List.filled_by(count, i => Point {
+    x: from.x + (to.x - from.x) * (i + 1) / count,
+    y: from.y + (to.y - from.y) * (i + 1) / count,
+  })
+}
+
+pub fn nearest(crowd: [Point], to: Point) -> Point? {
+  crowd.min_by(sunbather => squared_distance(sunbather, to))
+}
+
 // A group that thins out from its center. The spreads are standard deviations.
 pub data Cluster { count: Size, center: Point, spread_x: F64, spread_y: F64 }
 

@@ -17,7 +17,7 @@ pub live chosen = if @lineup.has(@last_picked) { @last_picked } else { @lineup.c
 pub live forecast = Forecast(@crowd, @lineup, @chosen)
 
 pub fn pick_up(flavor: Flavor) {
-  hand.cancel()
+  hand.set_tool(:move)
   @last_picked = flavor
   @is_map_shown = true
 }

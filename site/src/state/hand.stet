@@ -1,6 +1,8 @@
 // What the pointer is doing on the sand. A gesture works on a draft of the beach, which is kept
 // when the pointer lifts, and thrown away if anything interrupts it.
+import random
 import ../rules/beach { Beach }
+import ../rules/crowd
 import ../rules/grid { Point, squared_distance }
 import ../rules/lineup { Flavor }
 import ./carts
@@ -12,33 +14,62 @@ const grab_radius = 30
 // A hand shakes a little, and that shouldn't move a cart that was only clicked.
 const wobble = 7
 
-// `anchor` is where a cart was picked up, until the pointer has left that place.
-data Gesture { pointer: Int, draft: Beach, anchor: Point? }
+// How often a brush that's held still adds sunbathers.
+const dab_interval = 50ms
 
-var gesture: Gesture? = none
+pub table Tool | label: Str {
+  move         | "Move carts"
+  paint        | "Paint"
+  erase        | "Erase"
+  ask          | "Ask"
+}
+
+// `anchor` is where a cart was picked up, until the pointer has left that place.
+data Gesture { pointer: Int, draft: Beach, anchor: Point? = none }
+
+pub var tool = Tool.move
 pub var position: Point? = none
+var gesture: Gesture? = none
+var rng = random.new(Random.below(1_000_000))
 
 // The beach as it would be if the gesture ended now.
 pub live shown = @gesture?.draft else editor.beach
-pub live is_carrying = @gesture is not none
-pub live is_over_cart = @position is some(at) and cart_near(at) is not none
+pub live is_carrying = @tool == :move and @gesture is not none
+pub live is_over_cart = @tool == :move and @position is some(at) and cart_near(at) is not none
+pub live brush = if @tool is :paint | :erase { @position } else { none }
+
+// The sunbather whose ballot is shown.
+pub live voter = if @tool == :ask and @position is some(at) {
+  crowd.nearest(@shown.crowd, at)
+} else {
+  none
+}
+
+pub fn set_tool(next: Tool) {
+  cancel()
+  @tool = next
+  if next != :move { carts.hide_map() }
+}
 
 pub fn press(pointer: Int, at: Point) {
   if @gesture is not none { return }
   @position = at
-  if cart_near(at) is some(flavor) {
-    carts.pick_up(flavor)
-    @gesture = Gesture { pointer, draft: editor.beach, anchor: at }
-  } else if carts.is_map_shown {
-    @gesture = Gesture { pointer, draft: editor.beach, anchor: none }
-    carry(at)
+  match @tool {
+    :move => grab(pointer, at)
+    :paint | :erase => {
+      @gesture = Gesture { pointer, draft: editor.beach }
+      stroke(at)
+    }
+    :ask => return
   }
 }
 
-pub fn move(pointer: Int, at: Point) {
+pub fn move(pointer: Int, to: Point) {
   if @gesture is some(gesture) and gesture.pointer != pointer { return }
-  @position = at
-  carry(at)
+  from = @position else to
+  @position = to
+  if @tool == :move { return carry(to) }
+  for at in crowd.dabs_between(from, to) { stroke(at) }
 }
 
 pub fn lift(pointer: Int) {
@@ -61,12 +92,42 @@ task cancel_on_blur {
   }
 }
 
+task keep_painting {
+  run while @tool == :paint and @gesture is not none
+
+  loop {
+    await sleep(dab_interval)
+    if @position is some(at) { stroke(at) }
+  }
+}
+
+fn stroke(at: Point) {
+  if edit @gesture is some(held) {
+    if @tool == :paint {
+      crowd.dab(edit held.draft.crowd, at, edit @rng)
+    } else {
+      crowd.rub_out(edit held.draft.crowd, at)
+    }
+  }
+}
+
+// A press on open sand sends the cart whose map is showing there, which is easier than a drag.
+fn grab(pointer: Int, at: Point) {
+  if cart_near(at) is some(flavor) {
+    carts.pick_up(flavor)
+    @gesture = Gesture { pointer, draft: editor.beach, anchor: at }
+  } else if carts.is_map_shown {
+    @gesture = Gesture { pointer, draft: editor.beach }
+    carry(at)
+  }
+}
+
 // Over a rival's spot, the cart waits on the last free one.
 fn carry(to: Point) {
   held = @gesture else return
   if held.anchor is some(anchor) and squared_distance(anchor, to) <= wobble * wobble { return }
   draft = editor.beach.dropped(carts.chosen, to.spot()) else return
-  @gesture = Gesture { pointer: held.pointer, draft, anchor: none }
+  @gesture = Gesture { pointer: held.pointer, draft }
 }
 
 fn cart_near(at: Point) -> Flavor? {

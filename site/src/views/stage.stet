@@ -11,6 +11,8 @@ pub view Stage() {
     beach: hand.shown,
     forecast: if carts.is_map_shown { carts.forecast } else { none },
     is_carrying: hand.is_carrying,
+    brush: hand.brush,
+    voter: hand.voter,
   }
 
   var resizes = 0
@@ -26,13 +28,14 @@ pub view Stage() {
     id="beach"
     role="img"
     aria-label="The beach. {words.verdict(hand.shown.winner())}."
+    class.aiming={hand.tool != :move}
     class.grabbable={hand.is_over_cart}
     class.carrying={hand.is_carrying}
     on.pointerdown={if event.button == 0 { hand.press(event.id, point_under(event)) }}
     on.pointermove={hand.move(event.id, point_under(event))}
     on.pointerup={hand.lift(event.id)}
     on.pointercancel={hand.lose(event.id)}
-    on.pointerleave={hand.leave()}
+    on.pointerleave={if not event.touch or hand.tool != :ask { hand.leave() }}
     on.mount={ResizeObserver(_ => @resizes += 1).observe(element)}
   ></canvas>
 }
