@@ -5,23 +5,38 @@ import ../rules/forecast { Forecast }
 import ../rules/grid { all_spots, spot_size }
 import ../rules/lineup { Flavor }
 
-// The chosen cart's winning spots are bright and outlined. The rest have their winner's pale color.
-pub fn draw(pen: CanvasRenderingContext2D, forecast: Forecast, rule: Rule, gap: F64 = 0.0) {
-  size = F64(spot_size) - gap
+// The chosen cart's winning spots are tinted and outlined. Every other spot has just a sprinkle of
+// its winner's color, which leaves the sand showing.
+pub fn draw(pen: CanvasRenderingContext2D, forecast: Forecast, rule: Rule) {
   for flavor in Flavor.all {
-    pen.fill_style = if flavor == forecast.flavor { flavor.bright } else { flavor.pale }
-    for spot in all_spots {
-      if forecast.winner_at(rule, spot) != flavor { continue }
-      pen.fill_rect(
-        F64(spot.center().x) - size / 2.0,
-        F64(spot.center().y) - size / 2.0,
-        size,
-        size,
-      )
-    }
+    pen.fill_style = flavor.bright
+    fill_spots(pen, forecast, rule, flavor, if flavor == forecast.flavor { 23.0 } else { 6.0 })
   }
 
   outline(pen, forecast, rule)
+}
+
+// Sprinkles would be too small to see in a thumbnail, so this has pale colors in their place.
+pub fn draw_small(pen: CanvasRenderingContext2D, forecast: Forecast, rule: Rule) {
+  for flavor in Flavor.all {
+    pen.fill_style = if flavor == forecast.flavor { flavor.bright } else { flavor.pale }
+    fill_spots(pen, forecast, rule, flavor, F64(spot_size))
+  }
+
+  outline(pen, forecast, rule)
+}
+
+fn fill_spots(
+  pen: CanvasRenderingContext2D,
+  forecast: Forecast,
+  rule: Rule,
+  winner: Flavor,
+  size: F64,
+) {
+  for spot in all_spots {
+    if forecast.winner_at(rule, spot) != winner { continue }
+    pen.fill_rect(F64(spot.center().x) - size / 2.0, F64(spot.center().y) - size / 2.0, size, size)
+  }
 }
 
 // Draws each edge that has a winning spot on just one side.

@@ -39,7 +39,7 @@ pub fn Picture.draw(self, canvas: HTMLCanvasElement) {
   pen = sharp_pen(canvas, scenery.width, scenery.height) else return
   pen.translate(scenery.left, scenery.top)
   scenery.draw(pen)
-  if @forecast is some(forecast) { map.draw(pen, forecast, @beach.rule, gap: 1.2) }
+  if @forecast is some(forecast) { map.draw(pen, forecast, @beach.rule) }
   @draw_crowd(pen)
   if crowd.middle(@beach.crowd) is some(middle) { marks.middle(pen, middle) }
   if @voter is some(voter) { @draw_ballot(pen, voter) }
@@ -82,7 +82,7 @@ pub fn draw_thumbnail(canvas: HTMLCanvasElement, forecast: Forecast, rule: Rule,
   pen.set_transform(scale, 0, 0, scale, 0, 0)
   pen.fill_style = scenery.sand
   pen.fill_rect(0, 0, grid.width, grid.height)
-  map.draw(pen, forecast, rule)
+  map.draw_small(pen, forecast, rule)
   for cart in lineup.carts {
     (x, y) = (F64(cart.spot.center().x), F64(cart.spot.center().y))
     scenery.disc(pen, x, y, 32.0, "#ffffff")

@@ -28,9 +28,9 @@ fn about_map() -> Remark {
   detail = if editor.beach.crowd.is_empty() {
     "Nobody is here to vote. Paint some sunbathers first."
   } else if count == 0 {
-    "Its place still matters: the pale colors show who would win if it stood there."
+    "Its place still matters: the sprinkles show who would win if it stood there."
   } else {
-    "Drag it onto any bright spot. The pale colors show who would win instead."
+    "Drag it onto any tinted spot. Elsewhere, the sprinkles show who would win instead."
   }
 
   Remark { flavor: carts.chosen, headline: words.winning_spots(carts.chosen, count), detail }

@@ -17,11 +17,12 @@ test "picking up a cart shows its map, and a click alone doesn't move it" {
   expect headline(tab) == "Mint would win from 398 of the 1,000 spots."
 }
 
+// This looks beside the spot's center, where a sprinkle doesn't reach.
 fn is_bright_blue(tab: BrowserTab, column: Int, row: Int) -> Bool {
-  is_close(color(tab, F64(column), F64(row)), 0x8f, 0xb6, 0xfb)
+  is_close(color(tab, F64(column) + 0.3, F64(row)), 0x8f, 0xb6, 0xfb)
 }
 
-test "Blueberry wins when it's dropped on a bright spot, and loses on any other" {
+test "Blueberry wins when it's dropped on a tinted spot, and loses on any other" {
   set_time_limit(2m)
   tab = open_tab("/")
   tab.click(each("Single vote", "Runoff"))
@@ -39,9 +40,9 @@ test "Blueberry wins when it's dropped on a bright spot, and loses on any other"
   expect 0 < bright < 8
 }
 
-test "a pale spot has the color of the cart that would win instead" {
+test "a sprinkle has the color of the cart that would win instead" {
   tab = open_tab("/")
-  expect is_close(color(tab, 0.0, 0.0), 0xe0, 0xf0, 0xd6)
+  expect is_close(color(tab, 0.0, 0.0), 0x6d, 0xda, 0xb4)
   click(tab, 0, 0)
   expect count(tab)[0].starts_with("Mint")
 }
