@@ -68,6 +68,11 @@ aside header { display: flex; align-items: baseline; justify-content: space-betw
 .pills button:focus-visible { outline: 2px solid #ffd21f }
 .pills button[aria-pressed="true"]:enabled { background: white; color: #0b4a5a }
 
+.transport { display: flex; gap: 0.5rem }
+.pills .play { width: 5.75rem; background: #ffd21f; color: #33261c; font-weight: bold }
+.pills .play:hover:enabled { background: #ffe270 }
+.play svg { fill: currentColor }
+
 #beach {
   display: block;
   width: 100%;

@@ -7,6 +7,7 @@ import ./views/count { Count }
 import ./views/rule_picker { RulePicker }
 import ./views/stage { Stage }
 import ./views/tools { Tools }
+import ./views/transport { Transport }
 
 view Page() {
   <main>
@@ -36,7 +37,7 @@ view Page() {
       </button>
     </header>
     <section class="stage" aria-label="Beach">
-      <div class="toolbar"><Tools/></div><Stage/><Caption/>
+      <div class="toolbar"><Tools/><Transport/></div><Stage/><Caption/>
     </section>
     <aside>
       <RulePicker/>

@@ -1,7 +1,10 @@
 // What the page says about an election.
+import ./rules/crowd
 import ./rules/election { Rule, Standing }
-import ./rules/grid { spot_count }
-import ./rules/lineup { Cart, Flavor }
+import ./rules/grid { Point, spot_count, spot_size, squared_distance }
+import ./rules/lineup { Cart, Flavor, Lineup }
+import ./rules/race { Move, Race }
+import ./rules/strategy { Stride }
 import ./rules/tally { Tally }
 
 pub table rule_title(rule: Rule) -> Str {
@@ -53,4 +56,49 @@ pub fn one_on_one(tally: Tally, winner: Flavor?) -> Text {
 
   ending = if winner == champion.flavor { "too" } else { "yet it loses" }
   "{champion.flavor.label} would beat every rival one on one, {ending}."
+}
+
+pub fn progress(race: Race, stride: Stride) -> Text {
+  match race.pattern {
+    :settled => {
+      how = if stride == :steps { "with a small step" } else { "anywhere" }
+      "Settled after {race.move_count.with_noun("move", "moves")}. No cart can do better {how}."
+    }
+    :looping(length) =>
+      "Move {race.move_count}: the carts are going round a loop of {length} moves."
+    :open => if race.moves.last() is some(move) {
+      "Move {race.move_count}: {gain(move)}."
+    } else {
+      "Press Play to try again."
+    }
+  }
+}
+
+fn gain(move: Move) -> Text {
+  (name, before, after) = (move.flavor.label, move.before, move.after)
+  if after.place < before.place {
+    return "{name} climbs from {ordinal(before.place)} to {ordinal(after.place)}"
+  }
+
+  "{name} stays {ordinal(after.place)}, and goes from {before.score} to {score(move.rule, after.score)}"
+}
+
+fn ordinal(place: Int) -> Text {
+  match place {
+    1 => "1st"
+    2 => "2nd"
+    3 => "3rd"
+    else => "{place}th"
+  }
+}
+
+// Whether a race has drawn the carts in to the middle, or driven them out.
+pub fn drift(sunbathers: [Point], start: Lineup, now: Lineup) -> Text {
+  middle = crowd.middle(sunbathers) else return ""
+  "The carts average {spots_from(middle, now)} spots from the middle. They started at {spots_from(middle, start)}."
+}
+
+fn spots_from(middle: Point, lineup: Lineup) -> Text {
+  total = lineup.carts.sum(cart => F64(squared_distance(middle, cart.spot.center())).sqrt())
+  (total / F64(lineup.carts.size * spot_size)).to_fixed(1)
 }

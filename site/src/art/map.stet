@@ -10,7 +10,7 @@ import ../rules/lineup { Flavor }
 pub fn draw(pen: CanvasRenderingContext2D, forecast: Forecast, rule: Rule) {
   for flavor in Flavor.all {
     pen.fill_style = flavor.bright
-    fill_spots(pen, forecast, rule, flavor, if flavor == forecast.flavor { 23.0 } else { 6.0 })
+    fill_spots(pen, forecast, rule, flavor, if flavor == forecast.flavor { 23.0 } else { 5.0 })
   }
 
   outline(pen, forecast, rule)

@@ -6,11 +6,15 @@ import ../rules/crowd
 import ../rules/election { Rule }
 import ../rules/forecast { Forecast }
 import ../rules/grid { Point }
-import ../rules/lineup { Lineup }
+import ../rules/lineup { Cart, Lineup }
 import ./figures
 import ./map
 import ./marks
 import ./scenery
+import ./trails { Trails }
+
+// A cart that's being carried is drawn this far up, to show the spot beneath it.
+const lift = 28.0
 
 // All that the picture depends on, so that it's drawn again just when one of these changes.
 pub data Picture {
@@ -19,6 +23,7 @@ pub data Picture {
   is_carrying: Bool,
   brush: Point?,
   voter: Point?,
+  trails: Trails,
 }
 
 // Gives a canvas one pixel for each of the screen's, and a pen for which it's `width` units across.
@@ -41,6 +46,8 @@ pub fn Picture.draw(self, canvas: HTMLCanvasElement) {
   scenery.draw(pen)
   if @forecast is some(forecast) { map.draw(pen, forecast, @beach.rule) }
   @draw_crowd(pen)
+  @draw_clearings(pen)
+  @trails.draw(pen)
   if crowd.middle(@beach.crowd) is some(middle) { marks.middle(pen, middle) }
   if @voter is some(voter) { @draw_ballot(pen, voter) }
   @draw_carts(pen)
@@ -63,17 +70,27 @@ fn Picture.draw_ballot(self, pen: CanvasRenderingContext2D, voter: Point) {
   figures.sunbather(pen, voter, choices[0].flavor)
 }
 
-fn Picture.draw_carts(self, pen: CanvasRenderingContext2D) {
-  winner = @beach.winner()
-  for cart in @beach.lineup.carts.sorted_by(cart => cart.spot.row) {
-    (x, y) = (F64(cart.spot.center().x), F64(cart.spot.center().y))
-    is_chosen = @forecast?.flavor == cart.flavor
-    lift = if is_chosen and @is_carrying { 26.0 } else { 0.0 }
-    if lift > 0.0 { marks.landing(pen, cart.spot) } else { figures.clearing(pen, x, y, is_chosen) }
-    figures.cart(pen, cart.flavor, x, y - lift)
-    if winner == cart.flavor { figures.crown(pen, x, y - lift) }
+// These go under the trails and all the carts, so that carts in a huddle don't wash each other out.
+fn Picture.draw_clearings(self, pen: CanvasRenderingContext2D) {
+  for cart in @beach.lineup.carts {
+    (x, y) = @trails.place_of(cart)
+    if @is_lifted(cart) { marks.landing(pen, cart.spot) } else { figures.clearing(pen, x, y, @is_chosen(cart)) }
   }
 }
+
+fn Picture.draw_carts(self, pen: CanvasRenderingContext2D) {
+  winner = @beach.winner()
+  for cart in @beach.lineup.carts.sorted_by(cart => (@is_chosen(cart), cart.spot.row)) {
+    (x, ground) = @trails.place_of(cart)
+    y = if @is_lifted(cart) { ground - lift } else { ground }
+    figures.cart(pen, cart.flavor, x, y)
+    if winner == cart.flavor { figures.crown(pen, x, y) }
+  }
+}
+
+fn Picture.is_chosen(self, cart: Cart) -> Bool { @forecast?.flavor == cart.flavor }
+
+fn Picture.is_lifted(self, cart: Cart) -> Bool { @is_carrying and @is_chosen(cart) }
 
 // A small map, with a dot for each cart.
 pub fn draw_thumbnail(canvas: HTMLCanvasElement, forecast: Forecast, rule: Rule, lineup: Lineup) {

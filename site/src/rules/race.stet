@@ -1,5 +1,6 @@
 // The carts take turns to improve their positions, and a Race remembers how that has gone.
 import ./beach { Beach }
+import ./election { Rule }
 import ./grid { Spot }
 import ./lineup { Flavor, Lineup }
 import ./strategy { Outcome, Stride, best_move, improves, outcome }
@@ -8,7 +9,8 @@ import ./strategy { Outcome, Stride, best_move, improves, outcome }
 const moves_kept = 150
 const positions_kept = 1000
 
-pub data Move { flavor: Flavor, from: Spot, to: Spot, before: Outcome, after: Outcome }
+// The outcomes are under the rule that held at the time.
+pub data Move { flavor: Flavor, from: Spot, to: Spot, rule: Rule, before: Outcome, after: Outcome }
 
 // A loop's length is in moves.
 pub type Pattern = open | settled | looping(length: Int)
@@ -45,7 +47,7 @@ pub fn Race.advance(edit self, edit beach: Beach, stride: Stride) -> ignorable M
   @remember(beach.lineup)
   beach = beach.dropped(cart.flavor, to) else never
   after = outcome(beach.rule, beach.tally(), cart.flavor)
-  move = Move { flavor: cart.flavor, from: cart.spot, to, before, after }
+  move = Move { flavor: cart.flavor, from: cart.spot, to, rule: beach.rule, before, after }
   @turn = (mover + 1) % beach.lineup.carts.size
   @record(move, beach.lineup)
   move

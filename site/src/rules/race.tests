@@ -14,6 +14,7 @@ test "a cart with nothing to gain is passed over, and the race settles when none
     flavor: :mint,
     from: spot(12, 10),
     to: spot(10, 10),
+    rule: :single,
     before: Outcome { place: 2, score: 0 },
     after: Outcome { place: 1, score: 3 },
   }

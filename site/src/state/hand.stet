@@ -7,6 +7,7 @@ import ../rules/grid { Point, squared_distance }
 import ../rules/lineup { Flavor }
 import ./carts
 import ./editor
+import ./playback
 
 // A press this near a cart picks it up.
 const grab_radius = 30
@@ -57,7 +58,7 @@ pub fn press(pointer: Int, at: Point) {
   match @tool {
     :move => grab(pointer, at)
     :paint | :erase => {
-      @gesture = Gesture { pointer, draft: editor.beach }
+      begin(pointer)
       stroke(at)
     }
     :ask => return
@@ -101,6 +102,12 @@ task keep_painting {
   }
 }
 
+// The carts have to stand still, or the draft would be out of date when it's kept.
+fn begin(pointer: Int, anchor: Point? = none) {
+  playback.pause()
+  @gesture = Gesture { pointer, draft: editor.beach, anchor }
+}
+
 fn stroke(at: Point) {
   if edit @gesture is some(held) {
     if @tool == :paint {
@@ -115,9 +122,9 @@ fn stroke(at: Point) {
 fn grab(pointer: Int, at: Point) {
   if cart_near(at) is some(flavor) {
     carts.pick_up(flavor)
-    @gesture = Gesture { pointer, draft: editor.beach, anchor: at }
+    begin(pointer, anchor: at)
   } else if carts.is_map_shown {
-    @gesture = Gesture { pointer, draft: editor.beach }
+    begin(pointer)
     carry(at)
   }
 }

@@ -2,9 +2,11 @@
 import ../rules/ballot { ranking }
 import ../rules/crowd { most_sunbathers }
 import ../rules/lineup { Flavor }
+import ../rules/race { Race }
 import ../state/carts
 import ../state/editor
 import ../state/hand
+import ../state/playback
 import ../words
 import ./scoop { Scoop }
 
@@ -17,7 +19,7 @@ pub view Caption() {
     :ask => about_ballot()
   }
 
-  <div class="caption" role="status">
+  <div class="caption" role="status" aria-live={if playback.is_playing { "off" } else { "polite" }}>
     if @remark.flavor is some(flavor) { <Scoop flavor={flavor}/> }
     <p><strong>{@remark.headline}</strong><small>{@remark.detail}</small></p>
   </div>
@@ -36,7 +38,17 @@ fn about_map() -> Remark {
   Remark { flavor: carts.chosen, headline: words.winning_spots(carts.chosen, count), detail }
 }
 
+fn about_race(race: Race) -> Remark {
+  beach = editor.beach
+  Remark {
+    flavor: if race.pattern == :open { race.moves.last()?.flavor } else { none },
+    headline: words.progress(race, playback.stride),
+    detail: words.drift(beach.crowd, race.start, beach.lineup),
+  }
+}
+
 fn about_carts() -> Remark {
+  if playback.race is some(race) { return about_race(race) }
   Remark {
     headline: "Pick up a cart to see where it would win.",
     detail: "Each towel has the color of its nearest cart.",

@@ -2,8 +2,10 @@
 import browser
 import ../art/picture { Picture }
 import ../art/scenery { point_under }
+import ../art/trails { Trails }
 import ../state/carts
 import ../state/hand
+import ../state/playback
 import ../words
 
 pub view Stage() {
@@ -13,6 +15,7 @@ pub view Stage() {
     is_carrying: hand.is_carrying,
     brush: hand.brush,
     voter: hand.voter,
+    trails: Trails { moves: playback.race?.moves else [], progress: playback.progress },
   }
 
   var resizes = 0

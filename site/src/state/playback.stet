@@ -1,0 +1,98 @@
+// Letting the carts move by themselves.
+import ../rules/race { Race }
+import ../rules/strategy { Stride }
+import ./carts
+import ./editor
+import ./hand
+
+const turn_time = 280ms
+const glide_milliseconds = 260.0
+
+pub var is_playing = false
+pub var stride = Stride.steps
+pub var race: Race? = none
+
+// How far the picture has got with showing the latest move, from 0 to 1.
+pub var progress = 1.0
+
+pub live can_play = not editor.beach.crowd.is_empty()
+pub live can_rewind = @race is some(race) and race.move_count > 0
+
+pub fn toggle() {
+  if @is_playing { return pause() }
+  if not @can_play { return }
+  clear_the_sand()
+  @is_playing = true
+}
+
+pub fn pause() { @is_playing = false }
+
+pub fn step() {
+  if not @can_play { return }
+  pause()
+  clear_the_sand()
+  take_turn()
+}
+
+// This keeps the rule, so that the same start can be tried under another.
+pub fn rewind() {
+  if @race?.start is some(start) { editor.set_lineup(start) }
+  forget()
+}
+
+pub fn set_stride(next: Stride) {
+  if next != @stride { reopen() }
+  @stride = next
+}
+
+pub fn reopen() {
+  if edit @race is some(race) { race.reopen() }
+}
+
+// Once the beach has been edited, the trails no longer lead to the carts.
+pub fn forget() {
+  pause()
+  animate.stop()
+  (@race, @progress) = (none, 1.0)
+}
+
+fn clear_the_sand() {
+  hand.set_tool(:move)
+  carts.hide_map()
+}
+
+task play {
+  run while @is_playing
+
+  loop {
+    take_turn()
+    await sleep(turn_time)
+
+    // A hidden tab gets no frames, so the carts wait until someone is watching.
+    _ = await Window.next_frame()
+  }
+}
+
+fn take_turn() {
+  var beach = editor.beach, current = @race.take() else Race(editor.beach.lineup)
+  if current.advance(edit beach, @stride) is not none {
+    editor.follow_race(beach, is_first_move: current.move_count == 1)
+    animate()
+  } else {
+    pause()
+  }
+
+  @race = current
+}
+
+action animate() {
+  restart if running
+
+  if Window.matches_media("(prefers-reduced-motion: reduce)") { return }
+  @progress = 0.0
+  start = await Window.next_frame()
+  while @progress < 1.0 {
+    now = await Window.next_frame()
+    @progress = min((now - start) / glide_milliseconds, 1.0)
+  }
+}

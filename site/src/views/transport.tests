@@ -1,0 +1,57 @@
+import test_tabs { BrowserTab, open_tab, wait }
+import ./driving { count, headline, opening_count, press }
+
+with test_tabs
+
+fn open_slowly() -> BrowserTab {
+  tab = open_tab("/")
+  tab.set_frame_rate(5)
+  tab
+}
+
+test "one move says what the cart gained, and the count agrees" {
+  tab = open_slowly()
+  tab.click("One move")
+
+  // Blueberry's turn is first, but one step wins it nobody, so it's passed over.
+  expect headline(tab) == "Move 1: Cherry stays 2nd, and goes from 66 to 69 votes."
+  expect count(tab) == ["Blueberry 80 votes", "Cherry 69 votes", "Mint 40 votes"]
+}
+
+test "the carts move until they're paused, and one Undo takes the whole race back" {
+  tab = open_slowly()
+  tab.click("Play")
+  wait(2s)
+  tab.click("Pause")
+  paused = headline(tab)
+  expect paused.starts_with("Move ") and not paused.starts_with("Move 1:")
+  wait(2s)
+  expect headline(tab) == paused
+  tab.click("Undo")
+  expect count(tab) == opening_count and tab.is_disabled("Undo") and tab.is_disabled("Rewind")
+}
+
+test "a race carries on under a new rule, and rewinding keeps that rule" {
+  tab = open_slowly()
+  tab.click("Play")
+  wait(1s)
+  tab.click("Points for rankings")
+  expect tab.is_visible("Pause")
+  wait(1s)
+  tab.click("Rewind")
+  wait(1s)
+  expect count(tab) == ["Mint 232 points", "Blueberry 173 points", "Cherry 162 points"]
+  expect tab.is_visible("Play")
+}
+
+test "no cart moves while one is being carried" {
+  tab = open_slowly()
+  tab.click("Play")
+  tab.click("Pick up Cherry")
+  press(tab, 39, 24)
+  carried = count(tab)
+  wait(2s)
+  tab.pointer_up()
+  wait(1s)
+  expect count(tab) == carried and tab.is_visible("Play") and tab.is_disabled("Rewind")
+}
