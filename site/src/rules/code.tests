@@ -1,0 +1,44 @@
+import ./helpers { Near, cart, group, lineup_from, lineup_of }
+
+// Links that people have shared have to go on working, so this one is written out.
+const sample = "010202" + "0101" + "04v7" + "tvin"
+
+test "a link keeps its meaning" {
+  lineup = lineup_of([cart(:cherry, 1, 0), cart(:plum, 39, 24)])
+  beach = Beach { crowd: [Point { x: 959, y: 599 }], lineup, rule: :points }
+  expect write(beach) == sample and parse(sample) == beach
+}
+
+test "a beach reads back as it was written" (
+  rule: Rule,
+  people: [Point],
+  carts: [(Flavor, Near, Near)],
+) {
+  beach = Beach { crowd: people.first_items(most_sunbathers), lineup: lineup_from(carts), rule }
+  expect parse(write(beach)) == beach
+}
+
+test "a damaged link is refused" {
+  (good, bad) = each(
+    ("010202", "020202"),  // a later version
+    ("010202", "010302"),  // no such rule
+    ("010202", "010201"),  // one cart
+    ("010202", "010209"),  // missing carts
+    ("04v7", "01v7"),      // a flavor twice
+    ("04v7", "0401"),      // a shared spot
+    ("04v7", "04v8"),      // a cart off the sand
+    ("tvin", "u0in"),      // a sunbather off the sand
+    ("tvin", "tv"),
+    ("tvin", "tvi"),
+    ("tvin", "tvé"),
+  )
+  expect parse(sample.replace(good, bad)) is none
+}
+
+test "a link can't overfill the beach" {
+  full = Beach { crowd: group(400, 5, 5), lineup: lineup_from([]), rule: :single }
+  expect parse(write(full)) == full
+  expect parse(write(full) + "0000") is none
+}
+
+test "no text makes the reader panic" (text: Text) { _ = parse(text) }
