@@ -16,10 +16,11 @@ h2 { margin: 0; font-size: 1rem }
 /* The frame. The beach is as wide as it can be while all of it fits in the window's height. */
 
 main {
-  --stage-width: max(38rem, (100dvh - 15.5rem) * 1.482);
+  --stage-width: max(38rem, (100dvh - 14rem) * 1.482);
   display: grid;
   grid-template-columns: minmax(0, var(--stage-width)) 22.5rem;
-  grid-template-areas: "masthead masthead" "stage aside";
+  grid-template-areas: "masthead masthead" "scenes story" "stage story" "stage aside";
+  grid-template-rows: auto auto auto 1fr;
   justify-content: center;
   align-items: start;
   gap: 0.5rem 1.5rem;
@@ -36,6 +37,22 @@ main {
 .logo svg { width: 1.4rem; height: 1.4rem }
 .scoop { width: 1.25rem; height: 1.25rem }
 .scoop svg { width: 0.8rem; height: 0.8rem }
+
+.scenes { grid-area: scenes; overflow-x: auto; scrollbar-width: none; white-space: nowrap }
+
+.story {
+  grid-area: story;
+  display: grid;
+  justify-items: start;
+  gap: 0.3rem;
+  margin: 0 0 0.3rem;
+  padding: 0.7rem 0.9rem;
+  border-radius: 12px;
+  background: light-dark(var(--sand), var(--muted));
+}
+
+.story p { margin: 0; line-height: 1.4 }
+.story button { display: flex; align-items: center; gap: 0.3rem; font-size: 0.85rem }
 
 aside { grid-area: aside; display: grid; gap: 0.9rem }
 aside section { display: grid; gap: 0.4rem }

@@ -16,13 +16,18 @@ pub fn sunbather(pen: CanvasRenderingContext2D, place: Point, choice: Flavor) {
   pen.save()
   pen.translate(place.x, place.y)
   pen.rotate(F64(quirk / 5 - 3) * 0.14)
-  slab(pen, -5.8, -9.3, 11.6, 18.6, "#ffffff")
-  slab(pen, -4.9, -8.4, 9.8, 16.8, choice.color)
-  slab(pen, -1.9, -2.4, 3.8, 9.2, skin)
-  disc(pen, 0.0, -4.6, 2.3, skin)
-  pen.fill_style = "#ffffff"
-  pen.fill_rect(-1.9, 1.2, 3.8, 2.2)
+  block(pen, -9.5, 12.0, 19.0, "#ffffff")
+  block(pen, -8.6, 10.2, 17.2, choice.color)
+  block(pen, -2.2, 3.8, 9.2, skin)
+  block(pen, 1.2, 3.8, 2.2, "#ffffff")
+  disc(pen, 0.0, -4.8, 2.4, skin)
   pen.restore()
+}
+
+// Hundreds of these are drawn in each frame, and square corners are quicker than round ones.
+fn block(pen: CanvasRenderingContext2D, top: F64, across: F64, down: F64, color: Str) {
+  pen.fill_style = color
+  pen.fill_rect(-across / 2.0, top, across, down)
 }
 
 // A pale patch, so that a cart stands out from a crowd of its own color.

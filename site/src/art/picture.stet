@@ -74,7 +74,11 @@ fn Picture.draw_ballot(self, pen: CanvasRenderingContext2D, voter: Point) {
 fn Picture.draw_clearings(self, pen: CanvasRenderingContext2D) {
   for cart in @beach.lineup.carts {
     (x, y) = @trails.place_of(cart)
-    if @is_lifted(cart) { marks.landing(pen, cart.spot) } else { figures.clearing(pen, x, y, @is_chosen(cart)) }
+    if @is_lifted(cart) {
+      marks.landing(pen, cart.spot)
+    } else {
+      figures.clearing(pen, x, y, @is_chosen(cart))
+    }
   }
 }
 

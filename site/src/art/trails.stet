@@ -28,7 +28,10 @@ pub fn Trails.draw(self, pen: CanvasRenderingContext2D) {
 
 // Where to draw a cart, which is on its spot unless it's still on its way.
 pub fn Trails.place_of(self, cart: Cart) -> (F64, F64) {
-  if @moves.last() is some(move) and move.flavor == cart.flavor and @progress < 1.0 { return along(move, @progress) }
+  if @moves.last() is some(move) and move.flavor == cart.flavor and @progress < 1.0 {
+    return along(move, @progress)
+  }
+
   (F64(cart.spot.center().x), F64(cart.spot.center().y))
 }
 

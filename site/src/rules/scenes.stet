@@ -17,6 +17,7 @@ pub table Scene | title: Str           | seed: Int {
   scatter       | "Scatter or huddle"  | 4
   chase         | "The endless chase"  | 2
   own           | "Your beach"         | 0
+  shared        | "Shared with you"    | 0
 }
 
 pub fn Scene.story(self) -> Str {
@@ -27,6 +28,7 @@ pub fn Scene.story(self) -> Str {
     :scatter => "Press Play, and a single vote drives these five carts apart. Then rewind and play for points, and they huddle in the middle."
     :chase => "With the crowd in a ring, no spot is safe for long. Press Play, and three carts chase each other around the sand forever."
     :own => "This beach is yours. Paint some sunbathers, set out up to six carts, and see which rule rewards the middle and which the edges."
+    :shared => "Someone sent you this beach. Change it as you like, since it's kept apart from your own, until you open another link."
   }
 }
 
@@ -46,7 +48,7 @@ fn clusters(scene: Scene) -> List<Cluster> {
     :middle => [cluster(201, 480, 300, 200, 115)]
     :scatter => [cluster(241, 480, 300, 300, 190)]
     :chase => List.filled_by(ring_clusters, i => on_ring(tau * F64(i) / F64(ring_clusters)))
-    :own => []
+    :own | :shared => []
   }
 }
 
@@ -60,7 +62,7 @@ fn carts(scene: Scene) -> List<Cart> {
       cart(:plum, 18, 14),
     ]
     :chase => [cart(:blueberry, 10, 12), cart(:cherry, 30, 12), cart(:mint, 20, 19)]
-    :own => [cart(:blueberry, 10, 12), cart(:cherry, 20, 12), cart(:mint, 30, 12)]
+    :own | :shared => [cart(:blueberry, 10, 12), cart(:cherry, 20, 12), cart(:mint, 30, 12)]
   }
 }
 

@@ -1,38 +1,84 @@
-// The beach that's being worked on, and its history. Every edit by hand goes through `change`.
+// The scene that's open, its beach and its history. Every edit by hand goes through `change`.
 import extra/undo
+import widgets/toasts
 import ../rules/beach { Beach }
 import ../rules/election { Rule }
 import ../rules/lineup { Lineup }
 import ../rules/scenes { Scene }
+import ./carts
 import ./hand
 import ./playback
+import ./shelf
 
-pub var beach = Scene.three_winners.beach()
+pub var scene = shelf.last_scene()
+pub var beach = shelf.saved_beach(@scene) else @scene.beach()
 pub var history = undo.History<Beach>.new(max_steps: 200)
+pub var has_shared = shelf.saved_beach(:shared) is not none
+var has_warned = false
+
+live original = @scene.beach()
+pub live is_edited = @beach != @original
+
+pub fn open(next: Scene) {
+  if next != @scene { show(next, shelf.saved_beach(next) else next.beach()) }
+}
+
+pub fn open_shared(take shared: Beach) {
+  @has_shared = true
+  show(:shared, shared)
+  save()
+}
+
+fn show(next: Scene, take opened: Beach) {
+  playback.forget()
+  @history.clear()
+  (@scene, @beach) = (next, opened)
+  shelf.save_scene(next)
+  if @beach.crowd.is_empty() { hand.set_tool(:paint) } else { carts.pick_up(carts.chosen) }
+}
 
 pub fn change(take next: Beach) {
   hand.cancel()
   if next == @beach { return }
-  if Beach { ..copy next, rule: @beach.rule } == @beach { playback.reopen() } else { playback.forget() }
+  is_just_the_rule = next.crowd == @beach.crowd and next.lineup == @beach.lineup
+  if is_just_the_rule { playback.reopen() } else { playback.forget() }
   @history.record(replace(edit @beach, next))
-}
-
-// A whole race is one step to undo.
-pub fn follow_race(take next: Beach, is_first_move: Bool = false) {
-  before = replace(edit @beach, next)
-  if is_first_move { @history.record(before) }
+  save()
 }
 
 pub fn set_rule(rule: Rule) { change(Beach { ..@beach, rule }) }
 
 pub fn set_lineup(lineup: Lineup) { change(Beach { ..@beach, lineup }) }
 
+pub fn start_over() {
+  change(@original)
+  playback.forget()
+}
+
+// A whole race is one step to undo.
+pub fn follow_race(take next: Beach, is_first_move: Bool = false) {
+  before = replace(edit @beach, next)
+  if is_first_move { @history.record(before) }
+  save()
+}
+
 pub fn go_back() {
   hand.cancel()
-  if @history.undo(edit @beach) { playback.forget() }
+  if @history.undo(edit @beach) { after_jump() }
 }
 
 pub fn go_forward() {
   hand.cancel()
-  if @history.redo(edit @beach) { playback.forget() }
+  if @history.redo(edit @beach) { after_jump() }
+}
+
+fn after_jump() {
+  playback.forget()
+  save()
+}
+
+fn save() {
+  if shelf.save_beach(@scene, @beach) or @has_warned { return }
+  @has_warned = true
+  toasts.show("This browser can't save your changes. Copy a link to keep them.", kind: :warning)
 }

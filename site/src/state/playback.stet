@@ -64,25 +64,27 @@ fn clear_the_sand() {
 task play {
   run while @is_playing
 
-  loop {
-    take_turn()
+  while take_turn() {
     await sleep(turn_time)
 
     // A hidden tab gets no frames, so the carts wait until someone is watching.
     _ = await Window.next_frame()
   }
+
+  pause()
 }
 
-fn take_turn() {
+// Returns false if no cart can do better.
+fn take_turn() -> ignorable Bool {
   var beach = editor.beach, current = @race.take() else Race(editor.beach.lineup)
-  if current.advance(edit beach, @stride) is not none {
+  has_moved = current.advance(edit beach, @stride) is not none
+  if has_moved {
     editor.follow_race(beach, is_first_move: current.move_count == 1)
     animate()
-  } else {
-    pause()
   }
 
   @race = current
+  has_moved
 }
 
 action animate() {

@@ -1,0 +1,31 @@
+// A tab for each scene, and the story of the one that's open.
+import icons { Icon }
+import widgets/tabs
+import ../rules/scenes { Scene }
+import ../state/editor
+
+pub view SceneTabs() {
+  live offered = Scene.all.filter(scene => scene != :shared or editor.has_shared)
+
+  <tabs.Tabs
+    id="scenes"
+    class="scenes"
+    aria-label="Scenes"
+    items={@offered}
+    selected={editor.scene}
+    on.select={editor.open(value)}
+  >
+    view label(scene) { {scene.title} }
+  </tabs.Tabs>
+}
+
+pub view Story() {
+  <tabs.Panel id="scenes" class="story">
+    <p>{editor.scene.story()}</p>
+    if editor.scene != :shared {
+      <button class="link" disabled={not editor.is_edited} on.click={editor.start_over()}>
+        <Icon name={icons.rotate_ccw}/>"Start this scene over"
+      </button>
+    }
+  </tabs.Panel>
+}
