@@ -32,6 +32,8 @@ main {
 .masthead h1 { margin: 0; font-size: 1.5rem; letter-spacing: -0.01em }
 .masthead p { margin: 0; color: var(--muted-foreground) }
 
+.actions { display: flex }
+
 .logo, .scoop { display: inline-grid; flex: none; place-items: center; border-radius: 50%; color: white }
 .logo { width: 2.25rem; height: 2.25rem; background: #dc2f55; rotate: -12deg }
 .logo svg { width: 1.4rem; height: 1.4rem }
@@ -99,6 +101,7 @@ aside header { display: flex; align-items: baseline; justify-content: space-betw
   user-select: none;
 }
 
+#beach:focus-visible { outline: 3px solid var(--ring); outline-offset: -3px }
 #beach.aiming { cursor: crosshair }
 #beach.grabbable { cursor: grab }
 #beach.carrying { cursor: grabbing }
@@ -155,3 +158,11 @@ aside header { display: flex; align-items: baseline; justify-content: space-betw
 .bar { height: 6px; overflow: hidden; border-radius: 3px; background: var(--accent) }
 .bar div { height: 100%; border-radius: 3px; transition: width 200ms }
 .one-on-one { margin: 0; color: var(--muted-foreground); font-size: 0.875rem }
+
+/* The help */
+
+.help { width: min(54rem, 100% - 2rem); max-width: none }
+.help header { display: flex; align-items: center; justify-content: space-between }
+.help h2 { font-size: 1.25rem }
+.help h3 { margin: 0 0 0.15rem; font-size: 1rem }
+.help p { margin: 0 }

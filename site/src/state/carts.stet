@@ -22,6 +22,21 @@ pub fn pick_up(flavor: Flavor) {
   @is_map_shown = true
 }
 
+pub fn pick_up_next() {
+  at = @lineup.position_of(@chosen) else return
+  pick_up(if @is_map_shown { @lineup.carts[(at + 1) % @lineup.carts.size].flavor } else { @chosen })
+}
+
+// Moves a cart to the next free spot in a direction, if there is one.
+pub fn nudge(flavor: Flavor, across: i8, down: i8) {
+  pick_up(flavor)
+  var spot = @lineup.spot_of(flavor) else return
+  loop {
+    spot = spot.shifted(across, down) else return
+    if @lineup.moved(flavor, spot) is some(next) { return editor.set_lineup(next) }
+  }
+}
+
 pub fn hide_map() {
   hand.cancel()
   @is_map_shown = false

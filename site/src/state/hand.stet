@@ -18,6 +18,10 @@ const wobble = 7
 // How often a brush that's held still adds sunbathers.
 const dab_interval = 50ms
 
+// The keyboard stands in for a pointer, under a number that no real one has.
+const keyboard = -2
+const center_of_sand = Point { x: grid.width / 2, y: grid.height / 2 }
+
 pub table Tool | label: Str {
   move         | "Move carts"
   paint        | "Paint"
@@ -35,7 +39,8 @@ var rng = random.new(Random.below(1_000_000))
 
 // The beach as it would be if the gesture ended now.
 pub live shown = @gesture?.draft else editor.beach
-pub live is_carrying = @tool == :move and @gesture is not none
+pub live is_busy = @gesture is not none
+pub live is_carrying = @tool == :move and @is_busy
 pub live is_over_cart = @tool == :move and @position is some(at) and cart_near(at) is not none
 pub live brush = if @tool is :paint | :erase { @position } else { none }
 
@@ -75,6 +80,19 @@ pub fn move(pointer: Int, to: Point) {
 
 pub fn lift(pointer: Int) {
   if @gesture is some(gesture) and gesture.pointer == pointer { editor.change(gesture.draft) }
+}
+
+// Moves the brush by one spot, for someone who has no pointer.
+pub fn nudge(across: i8, down: i8) {
+  from = (@position else center_of_sand).spot()
+  @position = (from.shifted(across, down) else from).center()
+}
+
+// A press and a release of the brush where it is.
+pub fn tap() {
+  if @tool == :move { return }
+  press(keyboard, @position else center_of_sand)
+  lift(keyboard)
 }
 
 pub fn leave() { @position = none }

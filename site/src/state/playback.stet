@@ -36,6 +36,7 @@ pub fn step() {
 
 // This keeps the rule, so that the same start can be tried under another.
 pub fn rewind() {
+  hand.cancel()
   if @race?.start is some(start) { editor.set_lineup(start) }
   forget()
 }

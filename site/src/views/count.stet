@@ -4,6 +4,7 @@ import ../rules/election { Standing, standings, winner }
 import ../state/carts
 import ../state/editor
 import ../state/hand
+import ../state/keys
 import ../words
 import ./scoop { Scoop }
 
@@ -41,6 +42,12 @@ view Row(standing: Standing, place: Int) {
       class="plain name"
       aria-label="Pick up {@flavor.label}"
       aria-pressed={@is_picked_up}
+      on.keydown={
+        if keys.direction(event) is some((across, down)) {
+          event.prevent_default()
+          carts.nudge(@flavor, across, down)
+        }
+      }
       on.click={if @is_picked_up { carts.hide_map() } else { carts.pick_up(@flavor) }}
     >
       <Scoop flavor={@flavor}/>

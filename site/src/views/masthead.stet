@@ -1,5 +1,6 @@
 import icons { Icon }
 import ../state/editor
+import ../state/keys
 import ../state/sharing
 
 pub view Masthead() {
@@ -17,6 +18,9 @@ pub view Masthead() {
         <Icon name={icons.redo_2}/>
       </Action>
       <Action label="Copy a link" on.click={sharing.copy_link()}><Icon name={icons.link}/></Action>
+      <Action label="How it works" on.click={keys.set_help_open(true)}>
+        <Icon name={icons.circle_question_mark}/>
+      </Action>
     </div>
   </header>
 }

@@ -5,6 +5,7 @@ import ../art/scenery { point_under }
 import ../art/trails { Trails }
 import ../state/carts
 import ../state/hand
+import ../state/keys
 import ../state/playback
 import ../words
 
@@ -29,11 +30,13 @@ pub view Stage() {
 
   <canvas
     id="beach"
-    role="img"
+    role="application"
+    tabindex="0"
     aria-label="The beach. {words.verdict(hand.shown.winner())}."
     class.aiming={hand.tool != :move}
     class.grabbable={hand.is_over_cart}
     class.carrying={hand.is_carrying}
+    on.keydown={keys.on_beach(event)}
     on.pointerdown={if event.button == 0 { hand.press(event.id, point_under(event)) }}
     on.pointermove={hand.move(event.id, point_under(event))}
     on.pointerup={hand.lift(event.id)}

@@ -1,0 +1,67 @@
+import test_tabs { css, open_tab, role }
+import ./views/driving { canvas, count, headline, opening_count, point, press }
+
+with test_tabs
+
+test "Escape puts a carried cart back, and then hides its map" {
+  tab = open_tab("/")
+  press(tab, 8, 13)
+  point(tab, 39, 0)
+  expect count(tab) != opening_count
+  tab.press("escape")
+  point(tab, 39, 5)
+  tab.pointer_up()
+  expect count(tab) == opening_count and headline(tab).starts_with("Blueberry would win")
+  tab.press("escape")
+  expect headline(tab) == "Pick up a cart to see where it would win."
+}
+
+test "a command in the middle of a drag ends the drag" {
+  set_time_limit(2m)
+  tab = open_tab("/")
+  press(tab, 8, 13)
+  point(tab, 39, 0)
+  tab.press(each("ctrl+z", "1", "c", "b", "r"))
+  point(tab, 39, 5)
+  tab.pointer_up()
+  expect count(tab) == opening_count and tab.is_disabled("Undo")
+}
+
+test "an arrow key moves a cart one spot, and hops over a rival" {
+  set_time_limit(2m)
+  tab = open_tab("/")
+  press(tab, 8, 13)
+  point(tab, 23, 10)
+  tab.pointer_up()
+  past_mint = count(tab)
+
+  press(tab, 23, 10)
+  point(tab, 21, 11)
+  tab.pointer_up()
+  tab.press_in(css(canvas), "up")
+  expect count(tab) != past_mint
+  tab.press_in("Pick up Blueberry", "right")
+  expect count(tab) == past_mint
+}
+
+test "a crowd can be painted and erased without a pointer" {
+  tab = open_tab("/")
+  tab.click("Your beach")
+  tab.press_in(css(canvas), "left")
+  tab.press("enter")
+  expect not tab.is_visible("0 ballots")
+  tab.press("e")
+  tab.press("enter")
+  expect tab.is_visible("0 ballots")
+}
+
+test "the help opens and closes, and shortcuts wait while it's open" {
+  tab = open_tab("/")
+  tab.click("How it works")
+  tab.press("2")
+  expect tab.has_text(role(:dialog), "first in the alphabet")
+  tab.press("escape")
+  expect tab.count(role(:dialog)) == 0 and count(tab) == opening_count
+  tab.press("2")
+  expect tab.is_checked("Runoff")
+}

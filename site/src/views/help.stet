@@ -1,0 +1,48 @@
+// The rules of the beach, in full.
+import icons { Icon }
+import widgets/dialog
+import widgets/shortcuts
+import ../state/keys
+
+pub view Help() {
+  <dialog.Dialog class="help" aria-labelledby="help-title" on.close={keys.set_help_open(false)}>
+    <header>
+      <h2 id="help-title">"How it works"</h2>
+      <button class="ghost icon" aria-label="Close" on.click={keys.set_help_open(false)}>
+        <Icon name={icons.x}/>
+      </button>
+    </header>
+    <div class="columns">
+      <div class="stack wide">
+        <p>
+          "Think of the sand as a map of opinions, the carts as candidates and the sunbathers as voters. The cross marks the crowd's average position."
+        </p>
+        <Topic title="Ballots">
+          "Each sunbather casts one ballot, which ranks the carts from nearest to farthest. Every tie, on a ballot or in a count, goes to the flavor that's first in the alphabet."
+        </Topic>
+        <Topic title="Voting rules">
+          "A single vote (plurality) counts first choices. In a runoff, the two carts with the most first choices meet again, and each ballot goes to whichever it ranks higher. With points (the Borda count), a ballot gives each cart a point for every cart ranked below it."
+        </Topic>
+        <Topic title="Winning spots">
+          "Pick up a cart, and the election is held with that cart on every free spot. Drop it on a tinted one and it wins, for as long as nothing else changes."
+        </Topic>
+        <Topic title="Play">
+          "The carts take turns in alphabetical order. A cart moves only to reach a higher place, or a higher score in the place that it has, and it picks the best spot in reach. In a runoff, its score is its votes in the last round that it's in."
+        </Topic>
+      </div>
+      <div class="stack">
+        <Topic title="Keys">
+          "With the beach in focus, the arrows move the cart or the brush, and Enter paints or erases."
+        </Topic>
+        <shortcuts.Sheet commands={keys.commands}/>
+      </div>
+    </div>
+  </dialog.Dialog>
+}
+
+view Topic(title: Str, children: view()) {
+  <section>
+    <h3>{title}</h3>
+    <p>children()</p>
+  </section>
+}
