@@ -166,3 +166,38 @@ aside header { display: flex; align-items: baseline; justify-content: space-betw
 .help h2 { font-size: 1.25rem }
 .help h3 { margin: 0 0 0.15rem; font-size: 1rem }
 .help p { margin: 0 }
+.topics { display: grid; grid-template-columns: repeat(auto-fit, minmax(min(20rem, 100%), 1fr)); gap: 1rem 2rem }
+.help dl { display: block; columns: 14rem; column-gap: 2rem; font-size: 0.875rem }
+.help dl > * { break-inside: avoid }
+
+/* In a narrow window, everything is in one column. */
+
+@media (max-width: 66rem) {
+  main {
+    grid-template-columns: minmax(0, var(--stage-width));
+    grid-template-areas: "masthead" "scenes" "story" "stage" "aside";
+    grid-template-rows: none;
+  }
+
+  aside { grid-template-columns: repeat(auto-fit, minmax(min(20rem, 100%), 1fr)); align-items: start; margin-top: 0.5rem }
+}
+
+/* On a phone, the tools stay on the sea, and the controls for playing go under the sand. */
+
+@media (max-width: 48rem) {
+  main { padding-inline: 0.6rem }
+  .masthead { gap: 0.5rem }
+  .masthead h1 { font-size: 1.05rem; line-height: 1.15 }
+  .masthead p { display: none }
+  .story { font-size: 0.9rem }
+  .stage { display: grid; grid-template-columns: minmax(0, 1fr); margin-inline: -0.6rem; border-radius: 0; background: var(--sea) }
+  .toolbar { display: contents }
+  .tools { justify-self: center; margin-top: 0.6rem }
+  .transport { order: 1; flex-wrap: wrap; justify-content: center; padding: 0.3rem 0.3rem 0.6rem; background: var(--sand) }
+  .caption { order: 2; min-height: 5.5rem; background: var(--card) }
+  .pills button { min-height: 2.4rem; padding-inline: 0.55rem; font-size: 0.875rem }
+}
+
+@media (prefers-reduced-motion: reduce) {
+  .bar div { transition: none }
+}

@@ -1,5 +1,5 @@
-import test_tabs { css, open_tab, role }
-import ./views/driving { canvas, count, headline, opening_count, point, press }
+import test_tabs { css, open_blank_tab, open_tab, role }
+import ./views/driving { canvas, count, headline, opening_count, pixel, point, press }
 
 with test_tabs
 
@@ -64,4 +64,24 @@ test "the help opens and closes, and shortcuts wait while it's open" {
   expect tab.count(role(:dialog)) == 0 and count(tab) == opening_count
   tab.press("2")
   expect tab.is_checked("Runoff")
+}
+
+test "the page fits a phone, where a finger needn't be exact to pick up a cart" {
+  tab = open_blank_tab()
+  tab.add_touch_screen()
+  tab.resize(360, 780)
+  tab.visit("/")
+  expect not tab.overflows_horizontally(css("html"))
+    and not tab.overflows_horizontally(css(".stage"))
+
+  (x, y) = pixel(tab, 32.7, 14.0)
+  tab.finger_down(css(canvas), x, y)
+  tab.finger_up()
+  expect headline(tab).starts_with("Cherry") and count(tab) == opening_count
+
+  // A ballot has to stay after the finger has gone, since the finger was covering it.
+  tab.tap("Ask")
+  tab.finger_down(css(canvas), x, y)
+  tab.finger_up()
+  expect headline(tab) == "1. Cherry, 2. Mint, 3. Blueberry"
 }

@@ -31,11 +31,11 @@ fn block(pen: CanvasRenderingContext2D, top: F64, across: F64, down: F64, color:
 }
 
 // A pale patch, so that a cart stands out from a crowd of its own color.
-pub fn clearing(pen: CanvasRenderingContext2D, x: F64, y: F64, is_chosen: Bool) {
+pub fn clearing(pen: CanvasRenderingContext2D, is_chosen: Bool) {
   disc(
     pen,
-    x,
-    y - 8.0,
+    0.0,
+    -8.0,
     32.0,
     if is_chosen { "rgb(255 255 255 / 0.8)" } else { "rgb(255 250 235 / 0.6)" },
   )
@@ -45,17 +45,14 @@ pub fn clearing(pen: CanvasRenderingContext2D, x: F64, y: F64, is_chosen: Bool) 
   pen.stroke()
 }
 
-// The cart's box is centered on x and y.
-pub fn cart(pen: CanvasRenderingContext2D, flavor: Flavor, x: F64, y: F64) {
-  pen.save()
-  pen.translate(x, y)
+// The cart's box is centered on the pen's origin.
+pub fn cart(pen: CanvasRenderingContext2D, flavor: Flavor) {
   pen.stroke_style = ink
   pen.line_width = 1.5
   pen.line_join = :round
   slab(pen, -1.0, -26.0, 2.0, 18.0, ink)
   parasol(pen, flavor)
   icebox(pen, flavor)
-  pen.restore()
 }
 
 fn icebox(pen: CanvasRenderingContext2D, flavor: Flavor) {
@@ -100,10 +97,10 @@ fn dome(pen: CanvasRenderingContext2D, half_width: F64, color: Str) {
 }
 
 // The winner wears this on top of its parasol.
-pub fn crown(pen: CanvasRenderingContext2D, x: F64, y: F64) {
+pub fn crown(pen: CanvasRenderingContext2D) {
   pen.begin_path()
   for (across, up) in [(-8, 0), (-10, 12), (-4, 7), (0, 15), (4, 7), (10, 12), (8, 0)] {
-    pen.line_to(x + F64(across), y - 33.0 - F64(up))
+    pen.line_to(across, -33 - up)
   }
 
   pen.close_path()

@@ -42,15 +42,16 @@ fn sharp_pen(canvas: HTMLCanvasElement, width: F64, height: F64) -> CanvasRender
 
 pub fn Picture.draw(self, canvas: HTMLCanvasElement) {
   pen = sharp_pen(canvas, scenery.width, scenery.height) else return
+  scale = scenery.cart_scale(F64(canvas.client_width))
   pen.translate(scenery.left, scenery.top)
   scenery.draw(pen)
   if @forecast is some(forecast) { map.draw(pen, forecast, @beach.rule) }
   @draw_crowd(pen)
-  @draw_clearings(pen)
+  @draw_clearings(pen, scale)
   @trails.draw(pen)
   if crowd.middle(@beach.crowd) is some(middle) { marks.middle(pen, middle) }
   if @voter is some(voter) { @draw_ballot(pen, voter) }
-  @draw_carts(pen)
+  @draw_carts(pen, scale)
   if @brush is some(at) { marks.brush(pen, at) }
 }
 
@@ -71,25 +72,35 @@ fn Picture.draw_ballot(self, pen: CanvasRenderingContext2D, voter: Point) {
 }
 
 // These go under the trails and all the carts, so that carts in a huddle don't wash each other out.
-fn Picture.draw_clearings(self, pen: CanvasRenderingContext2D) {
+fn Picture.draw_clearings(self, pen: CanvasRenderingContext2D, scale: F64) {
   for cart in @beach.lineup.carts {
-    (x, y) = @trails.place_of(cart)
-    if @is_lifted(cart) {
-      marks.landing(pen, cart.spot)
-    } else {
-      figures.clearing(pen, x, y, @is_chosen(cart))
-    }
+    if @is_lifted(cart) { marks.landing(pen, cart.spot) }
+    if @is_carrying { continue }
+    pen.save()
+    @move_pen_to(pen, cart, scale)
+    figures.clearing(pen, @is_chosen(cart))
+    pen.restore()
   }
 }
 
-fn Picture.draw_carts(self, pen: CanvasRenderingContext2D) {
+fn Picture.draw_carts(self, pen: CanvasRenderingContext2D, scale: F64) {
   winner = @beach.winner()
   for cart in @beach.lineup.carts.sorted_by(cart => (@is_chosen(cart), cart.spot.row)) {
-    (x, ground) = @trails.place_of(cart)
-    y = if @is_lifted(cart) { ground - lift } else { ground }
-    figures.cart(pen, cart.flavor, x, y)
-    if winner == cart.flavor { figures.crown(pen, x, y) }
+    pen.save()
+    @move_pen_to(pen, cart, scale)
+
+    // The best spots are often right beside a rival, so rivals fade while a cart is carried.
+    if @is_lifted(cart) { pen.translate(0, -lift) } else if @is_carrying { pen.global_alpha = 0.5 }
+    figures.cart(pen, cart.flavor)
+    if winner == cart.flavor { figures.crown(pen) }
+    pen.restore()
   }
+}
+
+fn Picture.move_pen_to(self, pen: CanvasRenderingContext2D, cart: Cart, scale: F64) {
+  (x, y) = @trails.place_of(cart)
+  pen.translate(x, y)
+  pen.scale(scale, scale)
 }
 
 fn Picture.is_chosen(self, cart: Cart) -> Bool { @forecast?.flavor == cart.flavor }

@@ -19,6 +19,9 @@ pub fn point_under(event: PointerEvent) -> grid.Point {
   }
 }
 
+// How much larger than life to make the carts, so that they can be seen and touched on a phone.
+pub fn cart_scale(pixels_across: F64) -> F64 { (640.0 / max(pixels_across, 1.0)).clamp(1.0, 1.6) }
+
 pub const sand = "#f9ebc8"
 pub const ink = "#33261c"
 

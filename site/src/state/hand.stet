@@ -9,11 +9,11 @@ import ./carts
 import ./editor
 import ./playback
 
-// A press this near a cart picks it up.
+// A press this near a cart picks it up, when carts are their usual size.
 const grab_radius = 30
 
 // A hand shakes a little, and that shouldn't move a cart that was only clicked.
-const wobble = 7
+const wobble = 10
 
 // How often a brush that's held still adds sunbathers.
 const dab_interval = 50ms
@@ -41,7 +41,7 @@ var rng = random.new(Random.below(1_000_000))
 pub live shown = @gesture?.draft else editor.beach
 pub live is_busy = @gesture is not none
 pub live is_carrying = @tool == :move and @is_busy
-pub live is_over_cart = @tool == :move and @position is some(at) and cart_near(at) is not none
+pub live is_over_cart = @tool == :move and @position is some(at) and cart_near(at, 1.0) is not none
 pub live brush = if @tool is :paint | :erase { @position } else { none }
 
 // The sunbather whose ballot is shown.
@@ -57,11 +57,11 @@ pub fn set_tool(next: Tool) {
   if next != :move { carts.hide_map() }
 }
 
-pub fn press(pointer: Int, at: Point) {
+pub fn press(pointer: Int, at: Point, cart_scale: F64 = 1.0) {
   if @gesture is not none { return }
   @position = at
   match @tool {
-    :move => grab(pointer, at)
+    :move => grab(pointer, at, cart_scale)
     :paint | :erase => {
       begin(pointer)
       stroke(at)
@@ -137,8 +137,8 @@ fn stroke(at: Point) {
 }
 
 // A press on open sand sends the cart whose map is showing there, which is easier than a drag.
-fn grab(pointer: Int, at: Point) {
-  if cart_near(at) is some(flavor) {
+fn grab(pointer: Int, at: Point, cart_scale: F64) {
+  if cart_near(at, cart_scale) is some(flavor) {
     carts.pick_up(flavor)
     begin(pointer, anchor: at)
   } else if carts.is_map_shown {
@@ -155,11 +155,11 @@ fn carry(to: Point) {
   @gesture = Gesture { pointer: held.pointer, draft }
 }
 
-fn cart_near(at: Point) -> Flavor? {
+fn cart_near(at: Point, cart_scale: F64) -> Flavor? {
   // A cart's parasol makes its picture reach farther above its spot than below it.
   aim = Point { x: at.x, y: min(at.y + 8, grid.height - 1) }
   in_reach = editor.beach.lineup.carts.filter(cart => {
-    squared_distance(aim, cart.spot.center()) <= grab_radius * grab_radius
+    F64(squared_distance(aim, cart.spot.center())).sqrt() <= F64(grab_radius) * cart_scale
   })
 
   in_reach.min_by(cart => squared_distance(at, cart.spot.center()))?.flavor

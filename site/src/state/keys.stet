@@ -24,7 +24,7 @@ pub const commands: List<Command<Order>> = [
   Command { id: :step, label: "One move", keys: "n" },
   Command { id: :rewind, label: "Rewind", keys: "r" },
   Command { id: :next_cart, label: "Pick up the next cart", keys: "c" },
-  Command { id: :let_go, label: "Put the cart back, or hide its map", keys: "escape" },
+  Command { id: :let_go, label: "Let go, or hide the map", keys: "escape" },
   Command { id: :tool(:move), label: "Move carts", keys: "m" },
   Command { id: :tool(:paint), label: "Paint", keys: "b" },
   Command { id: :tool(:erase), label: "Erase", keys: "e" },

@@ -12,11 +12,11 @@ pub view Help() {
         <Icon name={icons.x}/>
       </button>
     </header>
-    <div class="columns">
-      <div class="stack wide">
-        <p>
+    <div class="stack">
+      <div class="topics">
+        <Topic title="The idea">
           "Think of the sand as a map of opinions, the carts as candidates and the sunbathers as voters. The cross marks the crowd's average position."
-        </p>
+        </Topic>
         <Topic title="Ballots">
           "Each sunbather casts one ballot, which ranks the carts from nearest to farthest. Every tie, on a ballot or in a count, goes to the flavor that's first in the alphabet."
         </Topic>
@@ -29,13 +29,11 @@ pub view Help() {
         <Topic title="Play">
           "The carts take turns in alphabetical order. A cart moves only to reach a higher place, or a higher score in the place that it has, and it picks the best spot in reach. In a runoff, its score is its votes in the last round that it's in."
         </Topic>
-      </div>
-      <div class="stack">
         <Topic title="Keys">
           "With the beach in focus, the arrows move the cart or the brush, and Enter paints or erases."
         </Topic>
-        <shortcuts.Sheet commands={keys.commands}/>
       </div>
+      <shortcuts.Sheet commands={keys.commands}/>
     </div>
   </dialog.Dialog>
 }

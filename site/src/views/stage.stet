@@ -1,7 +1,7 @@
 // The canvas.
 import browser
 import ../art/picture { Picture }
-import ../art/scenery { point_under }
+import ../art/scenery { cart_scale, point_under }
 import ../art/trails { Trails }
 import ../state/carts
 import ../state/hand
@@ -37,7 +37,11 @@ pub view Stage() {
     class.grabbable={hand.is_over_cart}
     class.carrying={hand.is_carrying}
     on.keydown={keys.on_beach(event)}
-    on.pointerdown={if event.button == 0 { hand.press(event.id, point_under(event)) }}
+    on.pointerdown={
+      if event.button == 0 {
+        hand.press(event.id, point_under(event), cart_scale: cart_scale(event.width))
+      }
+    }
     on.pointermove={hand.move(event.id, point_under(event))}
     on.pointerup={hand.lift(event.id)}
     on.pointercancel={hand.lose(event.id)}
