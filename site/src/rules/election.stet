@@ -9,6 +9,11 @@ pub data Standing { cart: Cart, score: Int }
 
 // Every cart's standing, with the winner first.
 pub fn standings(rule: Rule, tally: Tally) -> List<Standing> {
+  claim result.size == tally.carts.size
+  claim every cart in tally.carts {
+    any standing in result { standing.cart == cart }
+  }
+
   match rule {
     :single => by_votes(tally)
     :runoff => by_runoff(tally)

@@ -25,8 +25,13 @@ pub fn Outcome.is_better_than(self, other: Outcome) -> Bool {
 }
 
 pub fn outcome(rule: Rule, tally: Tally, flavor: Flavor) -> Outcome {
+  require tally.carts.any(cart => cart.flavor == flavor)
+  claim never panics
+  claim result.place >= 1
+    and (result.place == 1) == (standings(rule, tally)[0].cart.flavor == flavor)
+
   order = standings(rule, tally)
-  at = order.find_where(standing => standing.cart.flavor == flavor) else panic("no such cart")
+  at = order.find_where(standing => standing.cart.flavor == flavor) else never
   Outcome { place: at + 1, score: order[at].score }
 }
 
