@@ -85,3 +85,11 @@ test "the page fits a phone, where a finger needn't be exact to pick up a cart" 
   tab.finger_up()
   expect headline(tab) == "1. Cherry, 2. Mint, 3. Blueberry"
 }
+
+test "random clicks and keys never break the page" {
+  set_time_limit(5m)
+  tab = open_tab("/")
+  tab.set_frame_rate(4)
+  tab.run_random_steps(40)
+  expect count(tab).size >= 2
+}
