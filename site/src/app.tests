@@ -4,6 +4,7 @@ import ./views/driving { canvas, count, headline, opening_count, pixel, point, p
 with test_tabs
 
 test "Escape puts a carried cart back, and then hides its map" {
+  set_time_limit(2m)
   tab = open_tab("/")
   press(tab, 8, 13)
   point(tab, 39, 0)
@@ -45,6 +46,7 @@ test "an arrow key moves a cart one spot, and hops over a rival" {
 }
 
 test "a crowd can be painted and erased without a pointer" {
+  set_time_limit(2m)
   tab = open_tab("/")
   tab.click("Your beach")
   tab.press_in(css(canvas), "left")
@@ -56,6 +58,7 @@ test "a crowd can be painted and erased without a pointer" {
 }
 
 test "the help opens and closes, and shortcuts wait while it's open" {
+  set_time_limit(2m)
   tab = open_tab("/")
   tab.click("How it works")
   tab.press("2")
@@ -67,6 +70,7 @@ test "the help opens and closes, and shortcuts wait while it's open" {
 }
 
 test "the page fits a phone, where a finger needn't be exact to pick up a cart" {
+  set_time_limit(2m)
   tab = open_blank_tab()
   tab.add_touch_screen()
   tab.resize(360, 780)

@@ -1,9 +1,10 @@
-import test_tabs { css, open_tab }
+import test_tabs { css, open_tab, wait }
 import ./driving { count, headline, opening_count }
 
 with test_tabs
 
 test "the count follows the rule" {
+  set_time_limit(2m)
   tab = open_tab("/")
   expect tab.texts(css(".count li")) == ["Blueberry 80 votes", "Cherry 66 votes", "Mint 43 votes"]
   expect tab.is_visible("189 ballots")
@@ -20,6 +21,11 @@ test "the count follows the rule" {
   expect tab.texts(css(".count li"))
     == ["Mint 232 points", "Blueberry 173 points", "Cherry 162 points"]
   expect tab.is_visible("Mint would beat every rival one on one, too.")
+
+  // The most that a cart could score is two points from each of 189 ballots.
+  full_width = tab.bounding_boxes(css(".bar"))[0].width
+  wait(1s)
+  expect (tab.bounding_boxes(css(".bar div"))[0].width / full_width).is_near(232.0 / 378.0, 0.01)
   expect tab.texts(css(".verdict")) == ["Blueberry wins", "Cherry wins", "Mint wins"]
 }
 

@@ -35,6 +35,12 @@ test "two carts settle, and playing stops by itself" {
   wait(15s)
   expect headline(tab) == "Settled after 24 moves. No cart can do better with a small step."
   expect tab.is_visible("Play")
+
+  // They've only been found to be stuck for small steps, so the page mustn't say so of leaps.
+  tab.click("Leaps")
+  expect headline(tab).starts_with("Move 24:")
+  tab.click("One move")
+  expect headline(tab) == "Settled after 24 moves. No cart can do better anywhere."
 }
 
 test "leaving a scene stops its race, and an empty beach starts with the brush in hand" {

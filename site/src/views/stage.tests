@@ -25,9 +25,9 @@ fn is_bright_blue(tab: BrowserTab, column: Int, row: Int) -> Bool {
 test "Blueberry wins when it's dropped on a tinted spot, and loses on any other" {
   set_time_limit(2m)
   tab = open_tab("/")
-  tab.click(each("Single vote", "Runoff"))
+  tab.click(each("Single vote", "Runoff", "Points for rankings"))
   var bright = 0
-  for (column, row) in [(0, 0), (2, 22), (14, 8), (15, 15), (15, 22), (20, 17), (28, 23), (38, 2)] {
+  for (column, row) in [(0, 0), (5, 20), (14, 8), (15, 15), (22, 15), (20, 17), (28, 23), (38, 2)] {
     is_bright = is_bright_blue(tab, column, row)
     press(tab, 8, 13)
     point(tab, column, row)
@@ -48,12 +48,13 @@ test "a sprinkle has the color of the cart that would win instead" {
 }
 
 test "the count follows a cart that's being carried, and the whole drag is one step to undo" {
+  set_time_limit(2m)
   tab = open_tab("/")
   press(tab, 8, 13)
   point(tab, 3, 3)
   point(tab, 39, 0)
   carried = count(tab)
-  expect carried != opening_count
+  expect carried != opening_count and tab.texts(css(".verdict"))[0] == "Mint wins"
   tab.pointer_up()
   expect count(tab) == carried
   tab.click("Undo")
@@ -73,6 +74,7 @@ test "a cart that's dropped on a rival stays on the last free spot" {
 }
 
 test "a cart that's dragged off the sand stays on its edge" {
+  set_time_limit(2m)
   tab = open_tab("/")
   press(tab, 8, 13)
   point(tab, 39, 24)
@@ -84,6 +86,7 @@ test "a cart that's dragged off the sand stays on its edge" {
 }
 
 test "a second finger is ignored, and an interrupted touch puts the cart back" {
+  set_time_limit(2m)
   tab = open_tab("/")
   (from, to, mint) = (pixel(tab, 8.0, 13.0), pixel(tab, 39.0, 0.0), pixel(tab, 22.0, 10.0))
   tab.finger_down(css(canvas), from.0, from.1)

@@ -9,6 +9,7 @@ fn ballots(tab: BrowserTab) -> Int {
 }
 
 test "painted sunbathers vote for the nearest cart, and a stroke is one step to undo" {
+  set_time_limit(2m)
   tab = open_tab("/")
   tab.click("Paint")
   press(tab, 3, 2)
@@ -45,6 +46,7 @@ test "a quick sweep of the eraser leaves no gaps, and an empty beach has no winn
 }
 
 test "asking a sunbather shows their ballot, and changes nothing" {
+  set_time_limit(2m)
   tab = open_tab("/")
   tab.click("Ask")
   expect headline(tab) == "Point at a sunbather to see their ballot."

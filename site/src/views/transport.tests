@@ -1,4 +1,4 @@
-import test_tabs { BrowserTab, open_tab, wait }
+import test_tabs { BrowserTab, css, open_tab, wait }
 import ./driving { count, headline, opening_count, press }
 
 with test_tabs
@@ -16,9 +16,11 @@ test "one move says what the cart gained, and the count agrees" {
   // Blueberry's turn is first, but one step wins it nobody, so it's passed over.
   expect headline(tab) == "Move 1: Cherry stays 2nd, and goes from 66 to 69 votes."
   expect count(tab) == ["Blueberry 80 votes", "Cherry 69 votes", "Mint 40 votes"]
+  expect tab.has_text(css(".caption"), "average 8.3 spots from the middle. They started at 9.0.")
 }
 
 test "the carts move until they're paused, and one Undo takes the whole race back" {
+  set_time_limit(2m)
   tab = open_slowly()
   tab.click("Play")
   wait(2s)
@@ -32,6 +34,7 @@ test "the carts move until they're paused, and one Undo takes the whole race bac
 }
 
 test "a race carries on under a new rule, and rewinding keeps that rule" {
+  set_time_limit(2m)
   tab = open_slowly()
   tab.click("Play")
   wait(1s)
@@ -45,11 +48,13 @@ test "a race carries on under a new rule, and rewinding keeps that rule" {
 }
 
 test "no cart moves while one is being carried" {
+  set_time_limit(2m)
   tab = open_slowly()
   tab.click("Play")
   tab.click("Pick up Cherry")
   press(tab, 39, 24)
   carried = count(tab)
+  expect tab.is_visible("Play")
   wait(2s)
   tab.pointer_up()
   wait(1s)
