@@ -79,7 +79,6 @@ pub fn best_move(beach: Beach, mover: Int, stride: Stride) -> Spot? {
     if not stride.allows(cart.spot, spot) { continue }
     tally = survey.tally_at(spot) else continue
     there = outcome(beach.rule, tally, cart.flavor)
-    prove improves(beach, cart.flavor, spot) == there.is_better_than(now)
     is_shortcut =
       there == best_outcome and best is some(other) and is_nearer(cart.spot, spot, other)
     if there.is_better_than(best_outcome) or is_shortcut { (best, best_outcome) = (spot, there) }
