@@ -16,7 +16,7 @@ h2 { margin: 0; font-size: 1rem }
 /* The frame. The beach is as wide as it can be while all of it fits in the window's height. */
 
 main {
-  --stage-width: max(38rem, (100dvh - 14rem) * 1.482);
+  --stage-width: max(42.5rem, (100dvh - 14rem) * 1.482);
   display: grid;
   grid-template-columns: minmax(0, var(--stage-width)) 22.5rem;
   grid-template-areas: "masthead masthead" "scenes story" "stage story" "stage aside";
@@ -40,7 +40,7 @@ main {
 .scoop { width: 1.25rem; height: 1.25rem }
 .scoop svg { width: 0.8rem; height: 0.8rem }
 
-.scenes { grid-area: scenes; overflow-x: auto; scrollbar-width: none; white-space: nowrap }
+.scenes { grid-area: scenes; flex-wrap: wrap; row-gap: 0; white-space: nowrap }
 
 .story {
   grid-area: story;
@@ -65,6 +65,7 @@ aside header { display: flex; align-items: baseline; justify-content: space-betw
 
 .stage {
   grid-area: stage;
+  container-type: inline-size;
   overflow: hidden;
   border-radius: 16px;
   background: var(--card);
@@ -91,6 +92,13 @@ aside header { display: flex; align-items: baseline; justify-content: space-betw
 .pills .play { width: 5.75rem; background: #ffd21f; color: #33261c; font-weight: bold }
 .pills .play:hover:enabled { background: #ffe270 }
 .play svg { fill: currentColor }
+
+/* Where the toolbar would otherwise need a second row, the tools go without their icons. */
+@media (min-width: 48rem) {
+  @container (max-width: 47rem) {
+    .tools svg { display: none }
+  }
+}
 
 #beach {
   display: block;
@@ -172,14 +180,14 @@ aside header { display: flex; align-items: baseline; justify-content: space-betw
 
 /* In a narrow window, everything is in one column. */
 
-@media (max-width: 66rem) {
+@media (max-width: 69rem) {
   main {
     grid-template-columns: minmax(0, var(--stage-width));
     grid-template-areas: "masthead" "scenes" "story" "stage" "aside";
     grid-template-rows: none;
   }
 
-  aside { grid-template-columns: repeat(auto-fit, minmax(min(20rem, 100%), 1fr)); align-items: start; margin-top: 0.5rem }
+  aside { grid-template-columns: repeat(auto-fit, minmax(min(20rem, 100%), 1fr)); align-items: start; column-gap: 1.5rem; margin-top: 0.5rem }
 }
 
 /* On a phone, the tools stay on the sea, and the controls for playing go under the sand. */
@@ -189,6 +197,7 @@ aside header { display: flex; align-items: baseline; justify-content: space-betw
   .masthead { gap: 0.5rem }
   .masthead h1 { font-size: 1.05rem; line-height: 1.15 }
   .masthead p { display: none }
+  .scenes { flex-wrap: nowrap; overflow-x: auto; scrollbar-width: none }
   .story { font-size: 0.9rem }
   .stage { display: grid; grid-template-columns: minmax(0, 1fr); margin-inline: -0.6rem; border-radius: 0; background: var(--sea) }
   .toolbar { display: contents }

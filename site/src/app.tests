@@ -97,3 +97,10 @@ test "random clicks and keys never break the page" {
   tab.run_random_steps(40)
   expect count(tab).size >= 2
 }
+
+test "on a small laptop, the toolbar is one row and no tab is cut off" {
+  tab = open_tab("/")
+  tab.resize(1366, 650)
+  expect tab.bounding_box("Play").y == tab.bounding_box("Paint").y
+  expect not tab.overflows_horizontally(css(".scenes"))
+}

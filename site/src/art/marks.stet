@@ -3,7 +3,7 @@ import browser
 import math { tau }
 import ../rules/crowd { brush_radius }
 import ../rules/lineup { Cart }
-import ../rules/grid { Point, Spot, spot_size }
+import ../rules/grid { Point, Spot, spot_size, squared_distance }
 import ./scenery { disc, ink }
 
 // Frames the spot where the cart that's being carried would come down.
@@ -13,7 +13,8 @@ pub fn landing(pen: CanvasRenderingContext2D, spot: Spot) {
   haloed_stroke(pen, ink, 2.5)
 }
 
-pub fn middle(pen: CanvasRenderingContext2D, at: Point) {
+// The word is left out if a cart would cover part of it.
+pub fn middle(pen: CanvasRenderingContext2D, at: Point, carts: [Cart]) {
   pen.begin_path()
   for slope in [-6, 6] {
     pen.move_to(at.x - 6, at.y - slope)
@@ -21,7 +22,8 @@ pub fn middle(pen: CanvasRenderingContext2D, at: Point) {
   }
 
   haloed_stroke(pen, ink, 2.5)
-  label(pen, "middle", at.x, at.y + 22)
+  is_clear = carts.all(cart => squared_distance(cart.spot.center(), at) > 64 * 64)
+  if is_clear { label(pen, "middle", at.x, at.y + 22) }
 }
 
 pub fn brush(pen: CanvasRenderingContext2D, at: Point) {

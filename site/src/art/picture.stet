@@ -49,7 +49,7 @@ pub fn Picture.draw(self, canvas: HTMLCanvasElement) {
   @draw_crowd(pen)
   @draw_clearings(pen, scale)
   @trails.draw(pen)
-  if crowd.middle(@beach.crowd) is some(middle) { marks.middle(pen, middle) }
+  if crowd.middle(@beach.crowd) is some(middle) { marks.middle(pen, middle, @beach.lineup.carts) }
   if @voter is some(voter) { @draw_ballot(pen, voter) }
   @draw_carts(pen, scale)
   if @brush is some(at) { marks.brush(pen, at) }
