@@ -1,10 +1,11 @@
 // All that decides an election: who is on the sand, where the carts are, and the rule.
+import ./crowd { Crowd }
 import ./election { Rule, Standing }
-import ./grid { Point, Spot }
+import ./grid { Spot }
 import ./lineup { Flavor, Lineup }
 import ./tally { Tally }
 
-pub data Beach { crowd: List<Point>, lineup: Lineup, rule: Rule }
+pub data Beach { crowd: Crowd, lineup: Lineup, rule: Rule }
 
 pub fn Beach.tally(self) -> Tally { Tally.of(@crowd, @lineup) }
 

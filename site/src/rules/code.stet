@@ -20,6 +20,8 @@ pub fn write(beach: Beach) -> Text {
 
 // The text may come from anyone, so this returns none unless it's a beach that the page could hold.
 pub fn parse(text: Str) -> Beach? {
+  claim never panics
+
   numbers = try numbers_in(text)
   [format, rule, cart_count, ..] = numbers else return none
   if format != version or numbers.size % 2 == 0 { return none }

@@ -7,13 +7,18 @@ import ./grid { Point, X, Y, squared_distance }
 pub const most_sunbathers = 400
 pub const brush_radius = 48
 
+// Passing this limit would panic, and painting and reading a link are proved never to.
+pub type Crowd = List<Point> where it.size <= most_sunbathers
+
 // Towels may touch, but none can hide another.
 const elbow_room = 14
 
 // Returns false if the beach is full, or someone is in the way.
-pub fn lay_towel(edit crowd: List<Point>, place: Point) -> ignorable Bool {
+pub fn lay_towel(edit crowd: Crowd, place: Point) -> ignorable Bool {
+  spec has_room = every other in old crowd { squared_distance(place, other) >= 14 * 14 }
+  claim never panics
+  claim result == ((old crowd).size < 400 and has_room)
   claim crowd == if result { old crowd + [place] } else { old crowd }
-  claim if result { crowd.size <= most_sunbathers }
 
   is_taken = crowd.any(other => squared_distance(place, other) < elbow_room * elbow_room)
   if is_taken or crowd.size >= most_sunbathers { return false }
@@ -22,7 +27,10 @@ pub fn lay_towel(edit crowd: List<Point>, place: Point) -> ignorable Bool {
 }
 
 // One dab of the brush brings a few sunbathers, or fewer where it's already crowded.
-pub fn dab(edit crowd: List<Point>, center: Point, edit rng: Rng) {
+pub fn dab(edit crowd: Crowd, center: Point, edit rng: Rng) {
+  claim never panics
+  claim crowd.size >= (old crowd).size and crowd[..(old crowd).size] == old crowd
+
   for _ in 0..3 {
     (angle, distance) = (tau * rng.float(), F64(brush_radius) * rng.float().sqrt())
     if offset(center, distance * angle.cos(), distance * angle.sin()) is some(place) {
@@ -31,7 +39,10 @@ pub fn dab(edit crowd: List<Point>, center: Point, edit rng: Rng) {
   }
 }
 
-pub fn rub_out(edit crowd: List<Point>, center: Point) {
+pub fn rub_out(edit crowd: Crowd, center: Point) {
+  claim never panics
+  claim crowd == (old crowd).filter(sunbather => squared_distance(sunbather, center) > 48 * 48)
+
   crowd.retain(sunbather => squared_distance(sunbather, center) > brush_radius * brush_radius)
 }
 
@@ -51,7 +62,7 @@ pub fn nearest(crowd: [Point], to: Point) -> Point? {
 // A group that thins out from its center. The spreads are standard deviations.
 pub data Cluster { count: Size, center: Point, spread_x: F64, spread_y: F64 }
 
-pub fn gather(edit crowd: List<Point>, cluster: Cluster, edit rng: Rng) {
+pub fn gather(edit crowd: Crowd, cluster: Cluster, edit rng: Rng) {
   wanted = crowd.size + cluster.count
   for _ in 0..cluster.count * 50 {
     if crowd.size == wanted { return }

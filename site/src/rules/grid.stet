@@ -24,14 +24,22 @@ pub data Spot { column: Column, row: Row }
 pub const all_spots: List<Spot> = List.filled_by(spot_count, index => Spot.at(index))
 
 pub fn squared_distance(a: Point, b: Point) -> SquaredDistance {
+  claim result == (a.x - b.x) * (a.x - b.x) + (a.y - b.y) * (a.y - b.y)
+
   (across, down) = (a.x - b.x, a.y - b.y)
   across * across + down * down
 }
 
-pub fn Point.spot(self) -> Spot { Spot { column: @x / spot_size, row: @y / spot_size } }
+pub fn Point.spot(self) -> Spot {
+  claim 24 * result.column <= @x < 24 * (result.column + 1)
+  claim 24 * result.row <= @y < 24 * (result.row + 1)
+
+  Spot { column: @x / spot_size, row: @y / spot_size }
+}
 
 pub fn Spot.center(self) -> Point {
   claim result.spot() == self
+  claim result.x == 24 * @column + 12 and result.y == 24 * @row + 12
 
   Point { x: @column * spot_size + spot_size / 2, y: @row * spot_size + spot_size / 2 }
 }

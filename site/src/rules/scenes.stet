@@ -2,7 +2,7 @@
 import math { tau }
 import random
 import ./beach { Beach }
-import ./crowd { Cluster }
+import ./crowd { Cluster, Crowd }
 import ./election { Rule }
 import ./grid { Column, Point, Row, Spot, X, Y }
 import ./lineup { Cart, Flavor, Lineup }
@@ -33,7 +33,7 @@ pub fn Scene.story(self) -> Str {
 }
 
 pub fn Scene.beach(self) -> Beach {
-  var rng = random.new(@seed), sunbathers = List<Point>()
+  var rng = random.new(@seed), sunbathers: Crowd = []
   for each in clusters(self) { crowd.gather(edit sunbathers, each, edit rng) }
   lineup = Lineup.of(carts(self)) else panic("a scene's carts aren't a lineup")
   Beach { crowd: sunbathers, lineup, rule: :single }
