@@ -31,10 +31,18 @@ pub fn Tally.of(crowd: [Point], lineup: Lineup) -> Tally {
 }
 
 // Each ballot gives a cart one point for every rival that it's ranked above.
-pub fn Tally.points(self, cart: Int) -> Int { @backers[cart].sum() }
+pub fn Tally.points(self, cart: Int) -> Int {
+  require 0 <= cart < @carts.size
+  claim never panics
+
+  @backers[cart].sum()
+}
 
 // How many ballots rank `cart` above `rival`.
 pub fn Tally.head_to_head(self, cart: Cart, rival: Cart) -> Int {
+  require @carts.has(cart) and @carts.has(rival)
+  claim never panics
+
   @backers[@position_of(cart)][@position_of(rival)]
 }
 
