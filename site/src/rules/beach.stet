@@ -19,5 +19,10 @@ pub fn Beach.winner(self) -> Flavor? {
 
 // The beach after a cart is dropped on a spot, or none if a rival stands there.
 pub fn Beach.dropped(self, flavor: Flavor, spot: Spot) -> Beach? {
+  claim (result is none) == (@lineup.moved(flavor, spot) is none)
+  claim if result is some(after) {
+    after.crowd == @crowd and after.rule == @rule and after.lineup == @lineup.moved(flavor, spot)
+  }
+
   Beach { ..copy self, lineup: try @lineup.moved(flavor, spot) }
 }

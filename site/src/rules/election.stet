@@ -33,6 +33,8 @@ fn is_ahead(a: Standing, b: Standing) -> Bool {
   a.score > b.score or (a.score == b.score and Int(a.cart.flavor) < Int(b.cart.flavor))
 }
 
+pub spec fn carts_in(standings: [Standing]) -> [Cart] { standings.map(standing => standing.cart) }
+
 spec fn is_in_order(standings: [Standing]) -> Bool {
   every later in 0..standings.size {
     every earlier in 0..later { not is_ahead(standings[later], standings[earlier]) }
@@ -41,12 +43,16 @@ spec fn is_in_order(standings: [Standing]) -> Bool {
 
 fn in_order(standings: [Standing]) -> List<Standing> {
   claim is_permutation(result, standings) and is_in_order(result)
+  claim is_permutation(carts_in(result), carts_in(standings)) by {
+    permutation_map(result, standings, standing => standing.cart)
+  }
 
   standings.sorted_by(standing => (-i128(standing.score), Int(standing.cart.flavor)))
 }
 
 fn by_votes(tally: Tally) -> List<Standing> {
   claim result.size == tally.carts.size and is_in_order(result)
+  claim is_permutation(carts_in(result), tally.carts)
   claim every i, cart in tally.carts { result.has(Standing { cart, score: tally.votes[i] }) }
 
   in_order(List.filled_by(tally.carts.size, i => Standing {
@@ -57,6 +63,7 @@ fn by_votes(tally: Tally) -> List<Standing> {
 
 fn by_points(tally: Tally) -> List<Standing> {
   claim result.size == tally.carts.size and is_in_order(result)
+  claim is_permutation(carts_in(result), tally.carts)
   claim every i, cart in tally.carts { result.has(Standing { cart, score: tally.points(i) }) }
 
   in_order(List.filled_by(tally.carts.size, i => Standing {

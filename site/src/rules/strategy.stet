@@ -30,6 +30,10 @@ pub fn outcome(rule: Rule, tally: Tally, flavor: Flavor) -> Outcome {
   claim result.place >= 1
     and (result.place == 1) == (standings(rule, tally)[0].cart.flavor == flavor)
 
+  claim standings(rule, tally).get(result.place - 1) is some(standing)
+    and standing.cart.flavor == flavor
+    and standing.score == result.score
+
   order = standings(rule, tally)
   at = order.find_where(standing => standing.cart.flavor == flavor) else never
   Outcome { place: at + 1, score: order[at].score }
