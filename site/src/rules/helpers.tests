@@ -1,3 +1,6 @@
+import random
+import ./beach { Beach }
+import ./election { Rule }
 import ./grid { Column, Point, Row, Spot }
 import ./lineup { Cart, Flavor, Lineup }
 
@@ -29,4 +32,16 @@ pub fn lineup_from(places: [(Flavor, Near, Near)]) -> Lineup {
   }
 
   lineup
+}
+
+// Up to nine sunbathers and six carts, anywhere on the sand.
+pub fn scattered_beach(rule: Rule, seed: u16) -> Beach {
+  var rng = random.new(seed), lineup = lineup_from([])
+  crowd = List.filled_by(1 + rng.below(9), _ => Point { x: rng.below(960), y: rng.below(600) })
+  for _ in 0..rng.below(12) {
+    placed = cart(Flavor.all[rng.below(6)], rng.below(40), rng.below(25))
+    lineup = lineup.added(placed) else lineup.moved(placed.flavor, placed.spot) else lineup
+  }
+
+  Beach { crowd, lineup, rule }
 }

@@ -3,7 +3,7 @@ import ./beach { Beach }
 import ./election { Rule }
 import ./grid { Spot }
 import ./lineup { Flavor, Lineup }
-import ./strategy { Outcome, Stride, best_move, improves, outcome }
+import ./strategy { Outcome, Stride, best_move, improves, is_best_move, is_stuck, outcome }
 
 // A race may never end, so it keeps only this many of its latest moves and positions.
 const moves_kept = 150
@@ -35,6 +35,20 @@ pub fn Race.advance(edit self, edit beach: Beach, stride: Stride) -> ignorable M
     improves(old beach, move.flavor, move.to) and (old beach).dropped(move.flavor, move.to) == beach
   }
 
+  claim if result is some(move) {
+    (old beach).lineup.position_of(move.flavor) is some(mover)
+      and (old beach).lineup.carts[mover].spot == move.from
+      and is_next_move(old beach, stride, old @turn, mover, move.to)
+      and @turn == (mover + 1) % beach.lineup.carts.size
+  }
+
+  // What the page reports of a move is what happened.
+  claim if result is some(move) {
+    move.rule == beach.rule
+      and move.before == outcome(beach.rule, (old beach).tally(), move.flavor)
+      and move.after == outcome(beach.rule, beach.tally(), move.flavor)
+  }
+
   claim if result is none { identical(beach, old beach) and is_settled(beach, stride) }
 
   (mover, to) = next_move(beach, stride, @turn) else {
@@ -43,6 +57,7 @@ pub fn Race.advance(edit self, edit beach: Beach, stride: Stride) -> ignorable M
   }
 
   cart = beach.lineup.carts[mover]
+  prove beach.lineup.position_of(cart.flavor) == mover
   before = outcome(beach.rule, beach.tally(), cart.flavor)
   @remember(beach.lineup)
   beach = beach.dropped(cart.flavor, to) else never
@@ -61,19 +76,22 @@ pub fn Race.reopen(edit self) {
 
 // No cart has a better spot in reach.
 spec fn is_settled(beach: Beach, stride: Stride) -> Bool {
-  every cart in beach.lineup.carts {
-    every spot: Spot {
-      not (stride.allows(cart.spot, spot) and improves(beach, cart.flavor, spot))
+  every cart in beach.lineup.carts { is_stuck(beach, cart, stride) }
+}
+
+// The mover takes its best spot, and every cart that was passed over on the way to it is stuck.
+spec fn is_next_move(beach: Beach, stride: Stride, turn: Int, mover: Int, to: Spot) -> Bool {
+  0 <= mover < beach.lineup.carts.size
+    and is_best_move(beach, beach.lineup.carts[mover], stride, to)
+    and every at, cart in beach.lineup.carts {
+      is_passed_over = if turn <= mover { turn <= at < mover } else { at >= turn or at < mover }
+      not is_passed_over or is_stuck(beach, cart, stride)
     }
-  }
 }
 
 // The first cart that has a better spot, going round the lineup from `turn`, and that spot.
 fn next_move(beach: Beach, stride: Stride, turn: Size) -> (Size, Spot)? {
-  claim if result is some((mover, to)) {
-    mover < beach.lineup.carts.size and improves(beach, beach.lineup.carts[mover].flavor, to)
-  }
-
+  claim if result is some((mover, to)) { is_next_move(beach, stride, turn, mover, to) }
   claim if result is none { is_settled(beach, stride) }
 
   count = beach.lineup.carts.size

@@ -1,4 +1,4 @@
-import ./helpers { cart, group, lineup_of, spot }
+import ./helpers { Near, cart, crowd_from, group, lineup_from, lineup_of, spot }
 
 fn three_villages() -> Beach {
   crowd = group(1, 8, 4) + group(1, 32, 4) + group(1, 20, 22)
@@ -60,4 +60,29 @@ test "a long race keeps only its latest moves, and still counts them all" {
   expect race.move_count == 160 and race.moves.size == 150
   last = race.moves[149]
   expect beach.lineup.spot_of(last.flavor) == last.to
+}
+
+test "on any beach, a loop is announced as soon as there is one, and then it repeats" (
+  rule: Rule,
+  people: [(Near, Near)],
+  carts: [(Flavor, Near, Near)],
+) {
+  set_time_limit(2m)
+  var beach = Beach { crowd: crowd_from(people), lineup: lineup_from(carts), rule }
+  var race = Race(beach.lineup)
+
+  // At the start, it's as if the last cart had just moved.
+  var visited: List<(Lineup, Flavor)> = [
+    (beach.lineup, beach.lineup.carts[beach.lineup.carts.size - 1].flavor),
+  ]
+  while race.pattern == :open and race.move_count < 60 {
+    move = race.advance(edit beach, :steps) else break
+    earlier = visited.find((beach.lineup, move.flavor))
+    expect race.pattern == if earlier is some(at) { :looping(visited.size - at) } else { :open }
+    visited.push((beach.lineup, move.flavor))
+  }
+
+  :looping(length) = race.pattern else return
+  lap = race.moves.last_items(length).list()
+  for move in lap { expect race.advance(edit beach, :steps) == move }
 }

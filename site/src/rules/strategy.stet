@@ -2,7 +2,7 @@
 import ./beach { Beach }
 import ./election { Rule, standings }
 import ./grid { Spot, spot_count, squared_distance }
-import ./lineup { Flavor }
+import ./lineup { Cart, Flavor }
 import ./survey { Survey }
 import ./tally { Tally }
 
@@ -13,6 +13,9 @@ pub table Stride | label: Str    | reach: Int {
 }
 
 pub fn Stride.allows(self, from: Spot, to: Spot) -> Bool {
+  spec is_near = -2 <= to.column - from.column <= 2 and -2 <= to.row - from.row <= 2
+  claim result == (self == :leaps or is_near)
+
   (from.column - to.column).abs() <= @reach and (from.row - to.row).abs() <= @reach
 }
 
@@ -46,20 +49,42 @@ pub spec fn improves(beach: Beach, flavor: Flavor, spot: Spot) -> Bool {
     .is_better_than(outcome(beach.rule, beach.tally(), flavor))
 }
 
+// What a full count would give a cart on this spot, or none if a rival stands there.
+spec fn outcome_at(beach: Beach, flavor: Flavor, spot: Spot) -> Outcome? {
+  outcome(beach.rule, (try beach.dropped(flavor, spot)).tally(), flavor)
+}
+
+// Whether a cart would rather go to `spot` than to `other`.
+spec fn would_rather(beach: Beach, cart: Cart, spot: Spot, other: Spot) -> Bool {
+  here = outcome_at(beach, cart.flavor, spot) else return false
+  there = outcome_at(beach, cart.flavor, other) else return true
+  to_spot = squared_distance(cart.spot.center(), spot.center())
+  to_other = squared_distance(cart.spot.center(), other.center())
+  here.is_better_than(there)
+    or (here == there
+      and (to_spot < to_other or (to_spot == to_other and spot.index() < other.index())))
+}
+
+pub spec fn is_best_move(beach: Beach, cart: Cart, stride: Stride, to: Spot) -> Bool {
+  stride.allows(cart.spot, to) and improves(beach, cart.flavor, to) and every spot: Spot {
+    not (stride.allows(cart.spot, spot) and would_rather(beach, cart, spot, to))
+  }
+}
+
+pub spec fn is_stuck(beach: Beach, cart: Cart, stride: Stride) -> Bool {
+  every spot: Spot {
+    not (stride.allows(cart.spot, spot) and improves(beach, cart.flavor, spot))
+  }
+}
+
 // The spot in reach with the best outcome, or none if the cart can't do better than it does now.
 // Among equals it takes the nearest, and then the first in reading order.
 pub fn best_move(beach: Beach, mover: Int, stride: Stride) -> Spot? {
   require 0 <= mover < beach.lineup.carts.size
   spec moving = beach.lineup.carts[mover]
-  claim if result is some(spot) {
-    improves(beach, moving.flavor, spot) and stride.allows(moving.spot, spot)
-  }
+  claim if result is some(spot) { is_best_move(beach, moving, stride, spot) }
 
-  claim if result is none {
-    every spot: Spot {
-      not (stride.allows(moving.spot, spot) and improves(beach, moving.flavor, spot))
-    }
-  }
+  claim if result is none { is_stuck(beach, moving, stride) }
 
   cart = beach.lineup.carts[mover]
   survey = Survey(beach.crowd, beach.lineup, mover)
@@ -72,6 +97,15 @@ pub fn best_move(beach: Beach, mover: Int, stride: Stride) -> Spot? {
     }
 
     invariant best is none or best_outcome.is_better_than(now)
+    invariant if best is some(found) {
+      found.index() < index
+        and outcome_at(beach, cart.flavor, found) == best_outcome
+        and every tried: Spot {
+          tried.index() >= index
+            or not (stride.allows(cart.spot, tried) and would_rather(beach, cart, tried, found))
+        }
+    }
+
     invariant if best is none {
       every tried: Spot {
         tried.index() >= index

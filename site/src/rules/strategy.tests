@@ -1,4 +1,5 @@
-import ./helpers { Near, cart, crowd_from, group, lineup_from, lineup_of, spot }
+import ./helpers { Near, cart, crowd_from, group, lineup_from, lineup_of, scattered_beach, spot }
+import ./grid
 
 fn lone_sunbather() -> Beach {
   lineup = lineup_of([cart(:cherry, 14, 10), cart(:mint, 2, 10)])
@@ -27,21 +28,38 @@ test "a place is worth more than any score" {
   expect not Outcome { place: 2, score: 3 }.is_better_than(Outcome { place: 2, score: 3 })
 }
 
-test "no step would have gone better than the one that's taken" (
+// Tries a full count on every spot, and sorts them by what the README says that a cart wants.
+fn plain_move(beach: Beach, mover: Cart, stride: Stride) -> Spot? {
+  var choices = List<(Int, Int, Int, Int, Int)>()
+  for to in grid.all_spots {
+    (across, down) = (to.column - mover.spot.column, to.row - mover.spot.row)
+    if stride == :steps and max(across.abs(), down.abs()) > 2 { continue }
+    after = beach.dropped(mover.flavor, to) else continue
+    for place, standing in after.standings() {
+      if standing.cart.flavor != mover.flavor { continue }
+      choices.push((place, -standing.score, across * across + down * down, to.row, to.column))
+    }
+  }
+
+  (_, _, distance, row, column) = choices.min() else panic("a cart can always stay put")
+  if distance == 0 { none } else { spot(column, row) }
+}
+
+test "every cart steps to the best spot in reach, and the nearest of equals" (
   rule: Rule,
   people: [(Near, Near)],
   carts: [(Flavor, Near, Near)],
 ) {
   beach = Beach { crowd: crowd_from(people), lineup: lineup_from(carts), rule }
-  mover = beach.lineup.carts[1]
-  taken =
-    beach.dropped(mover.flavor, best_move(beach, 1, :steps) else mover.spot) else panic("blocked")
-  reached = outcome(rule, taken.tally(), mover.flavor)
-  for across in i8(-2)..=2 {
-    for down in i8(-2)..=2 {
-      to = mover.spot.shifted(across, down) else continue
-      other = beach.dropped(mover.flavor, to) else continue
-      expect not outcome(rule, other.tally(), mover.flavor).is_better_than(reached)
-    }
+  for at, mover in beach.lineup.carts {
+    expect best_move(beach, at, :steps) == plain_move(beach, mover, :steps)
+  }
+}
+
+test "every cart leaps to the best spot on the whole beach" (rule: Rule, seed: u16) {
+  set_time_limit(2m)
+  beach = scattered_beach(rule, seed)
+  for at, mover in beach.lineup.carts {
+    expect best_move(beach, at, :leaps) == plain_move(beach, mover, :leaps)
   }
 }
