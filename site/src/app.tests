@@ -1,4 +1,4 @@
-import test_tabs { css, open_blank_tab, open_tab, role }
+import test_tabs { css, open_blank_tab, open_tab, role, wait }
 import ./views/driving { canvas, count, headline, opening_count, pixel, point, press }
 
 with test_tabs
@@ -24,6 +24,38 @@ test "a command in the middle of a drag ends the drag" {
   point(tab, 39, 0)
   tab.press(each("ctrl+z", "1", "c", "b", "r"))
   point(tab, 39, 5)
+  tab.pointer_up()
+  expect count(tab) == opening_count and tab.is_disabled("Undo")
+}
+
+// Hiding a tab takes the focus from its window.
+test "when the window loses the focus, a carried cart goes back, each time" {
+  set_time_limit(2m)
+  tab = open_tab("/")
+  for _ in 0..2 {
+    press(tab, 8, 13)
+    point(tab, 39, 0)
+    expect count(tab) != opening_count
+    tab.hide()
+    tab.show()
+    expect count(tab) == opening_count
+    point(tab, 39, 5)
+    tab.pointer_up()
+    expect count(tab) == opening_count and tab.is_disabled("Undo")
+  }
+}
+
+test "when the window loses the focus, a stroke is thrown away and the brush stops" {
+  set_time_limit(2m)
+  tab = open_tab("/")
+  tab.click(each("Paint", "Erase"))
+  press(tab, 3, 13)
+  point(tab, 5, 18)
+  expect count(tab) != opening_count
+  tab.hide()
+  tab.show()
+  point(tab, 10, 18)
+  wait(200ms)
   tab.pointer_up()
   expect count(tab) == opening_count and tab.is_disabled("Undo")
 }
