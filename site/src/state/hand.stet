@@ -3,6 +3,7 @@
 import random
 import ../rules/beach { Beach }
 import ../rules/crowd
+import ../rules/drag { Drag }
 import ../rules/grid { Point, squared_distance }
 import ../rules/lineup { Flavor }
 import ./carts
@@ -11,9 +12,6 @@ import ./playback
 
 // A press this near a cart picks it up, when carts are their usual size.
 const grab_radius = 30
-
-// A hand shakes a little, and that shouldn't move a cart that was only clicked.
-const wobble = 10
 
 // How often a brush that's held still adds sunbathers.
 const dab_interval = 50ms
@@ -29,8 +27,8 @@ pub table Tool | label: Str {
   ask          | "Ask"
 }
 
-// `anchor` is where a cart was picked up, until the pointer has left that place.
-data Gesture { pointer: Int, draft: Beach, anchor: Point? = none }
+type Work = carrying(Drag) | brushing(Beach)
+data Gesture { pointer: Int, work: Work }
 
 pub var tool = Tool.move
 pub var position: Point? = none
@@ -38,7 +36,12 @@ var gesture: Gesture? = none
 var rng = random.new(Random.below(1_000_000))
 
 // The beach as it would be if the gesture ended now.
-pub live shown = @gesture?.draft else editor.beach
+pub live shown = match @gesture?.work {
+  some(:carrying(drag)) => drag.draft
+  some(:brushing(draft)) => draft
+  none => editor.beach
+}
+
 pub live is_busy = @gesture is not none
 pub live is_carrying = @tool == :move and @is_busy
 pub live is_over_cart = @tool == :move and @position is some(at) and cart_near(at, 1.0) is not none
@@ -63,7 +66,7 @@ pub fn press(pointer: Int, at: Point, cart_scale: F64 = 1.0) {
   match @tool {
     :move => grab(pointer, at, cart_scale)
     :paint | :erase => {
-      begin(pointer)
+      begin(pointer, :brushing(editor.beach))
       stroke(at)
     }
     :ask => return
@@ -79,7 +82,7 @@ pub fn move(pointer: Int, to: Point) {
 }
 
 pub fn lift(pointer: Int) {
-  if @gesture is some(gesture) and gesture.pointer == pointer { editor.change(gesture.draft) }
+  if @gesture?.pointer == pointer { editor.change(@shown) }
 }
 
 // Moves the brush by one spot, for someone who has no pointer.
@@ -121,17 +124,17 @@ task keep_painting {
 }
 
 // The carts have to stand still, or the draft would be out of date when it's kept.
-fn begin(pointer: Int, anchor: Point? = none) {
+fn begin(pointer: Int, take work: Work) {
   playback.pause()
-  @gesture = Gesture { pointer, draft: editor.beach, anchor }
+  @gesture = Gesture { pointer, work }
 }
 
 fn stroke(at: Point) {
-  if edit @gesture is some(held) {
+  if edit @gesture is some(held) and edit held.work is :brushing(draft) {
     if @tool == :paint {
-      crowd.dab(edit held.draft.crowd, at, edit @rng)
+      crowd.dab(edit draft.crowd, at, edit @rng)
     } else {
-      crowd.rub_out(edit held.draft.crowd, at)
+      crowd.rub_out(edit draft.crowd, at)
     }
   }
 }
@@ -140,19 +143,15 @@ fn stroke(at: Point) {
 fn grab(pointer: Int, at: Point, cart_scale: F64) {
   if cart_near(at, cart_scale) is some(flavor) {
     carts.pick_up(flavor)
-    begin(pointer, anchor: at)
+    begin(pointer, :carrying(Drag(editor.beach, flavor, at)))
   } else if carts.is_map_shown {
-    begin(pointer)
+    begin(pointer, :carrying(Drag(editor.beach, carts.chosen, none)))
     carry(at)
   }
 }
 
-// Over a rival's spot, the cart waits on the last free one.
 fn carry(to: Point) {
-  held = @gesture else return
-  if held.anchor is some(anchor) and squared_distance(anchor, to) <= wobble * wobble { return }
-  draft = editor.beach.dropped(carts.chosen, to.spot()) else return
-  @gesture = Gesture { pointer: held.pointer, draft }
+  if edit @gesture is some(held) and edit held.work is :carrying(drag) { drag.carry(to) }
 }
 
 fn cart_near(at: Point, cart_scale: F64) -> Flavor? {

@@ -1,5 +1,7 @@
 // Steps and questions that the page tests share. They work out the picture's layout for themselves.
-import test_tabs { BrowserTab, TestColor, css }
+import test_tabs { BrowserTab, TestColor, css, open_blank_tab }
+import ../rules/beach { Beach }
+import ../rules/code
 
 pub const canvas = "#beach"
 
@@ -38,3 +40,40 @@ pub fn count(tab: BrowserTab) -> List<Text> { tab.texts(css(".count li")) }
 pub fn headline(tab: BrowserTab) -> Text { tab.texts(css(".caption strong")).join("") }
 
 pub const opening_count: List<Text> = ["Blueberry 80 votes", "Cherry 66 votes", "Mint 43 votes"]
+
+pub table Device | width: Int | height: Int | pixel_ratio: F64 | has_touch: Bool {
+  laptop         | 1280       | 800         | 1.0              | false
+  monitor        | 1920       | 1200        | 1.25             | false
+  phone          | 360        | 780         | 3.0              | true
+}
+
+pub fn open_beach(beach: Beach, device: Device) -> BrowserTab {
+  tab = open_blank_tab()
+  if device.has_touch { tab.add_touch_screen() }
+  tab.resize(device.width, device.height, pixel_ratio: device.pixel_ratio)
+  tab.visit("/#beach={code.write(beach)}")
+  tab.set_frame_rate(5)
+  tab
+}
+
+// The beach that `open_beach` opened, as it is now.
+pub fn saved_beach(tab: BrowserTab) -> Beach {
+  code.parse(tab.stored(:local, "beach.shared") else "") else panic("nothing was saved")
+}
+
+// Presses at the first place and lets go at the last, with a finger if the device has no mouse.
+pub fn drag(tab: BrowserTab, device: Device, places: [(F64, F64)]) {
+  for at, (column, row) in places {
+    (x, y) = pixel(tab, column, row)
+    if not device.has_touch {
+      tab.point_at(css(canvas), x, y)
+      if at == 0 { tab.pointer_down() }
+    } else if at == 0 {
+      tab.finger_down(css(canvas), x, y)
+    } else {
+      tab.finger_move(css(canvas), x, y)
+    }
+  }
+
+  if device.has_touch { tab.finger_up() } else { tab.pointer_up() }
+}
