@@ -1,7 +1,9 @@
 // Ice Cream Cart Politics: where on a beach would a cart win a vote?
 import widgets/toasts
 import widgets/tooltips
+import ./state/editor
 import ./state/keys
+import ./state/playback
 import ./views/caption { Caption }
 import ./views/count { Count }
 import ./views/help { Help }
@@ -11,6 +13,9 @@ import ./views/scene_picker { SceneTabs, Story }
 import ./views/stage { Stage }
 import ./views/tools { Tools }
 import ./views/transport { Transport }
+
+// Nothing but a turn can pass a change off as a cart's own move.
+claim never uses editor.follow_race except [playback.take_turn]
 
 view Page() {
   <main on.keydown={keys.on_page(event)}>

@@ -16,6 +16,11 @@ pub live chosen = if @lineup.has(@last_picked) { @last_picked } else { @lineup.c
 // This leaves out the draft's lineup, since carrying a cart doesn't change that cart's own map.
 pub live forecast = Forecast(@crowd, @lineup, @chosen)
 
+// The map is never out of date: where the cart stands, it names the winner of the count.
+tested claim hand.shown.lineup.spot_of(@chosen) is some(spot)
+  and @forecast.flavor == @chosen
+  and @forecast.winner_at(editor.beach.rule, spot) == hand.shown.winner()
+
 pub fn pick_up(flavor: Flavor) {
   hand.set_tool(:move)
   @last_picked = flavor

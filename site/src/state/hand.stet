@@ -54,6 +54,17 @@ pub live voter = if @tool == :ask and @position is some(at) {
   none
 }
 
+// Whatever else happens during a gesture, keeping its draft can't undo that, and the cart that's
+// being carried is the one whose map is showing.
+tested claim match @gesture?.work {
+  some(:carrying(drag)) =>
+    drag.start == editor.beach and drag.flavor == carts.chosen and carts.is_map_shown
+  some(:brushing(draft)) => draft.lineup == editor.beach.lineup and draft.rule == editor.beach.rule
+  none => true
+}
+
+tested claim not (@is_busy and playback.is_playing)
+
 pub fn set_tool(next: Tool) {
   cancel()
   @tool = next

@@ -18,6 +18,16 @@ pub var progress = 1.0
 pub live can_play = not editor.beach.crowd.is_empty()
 pub live can_rewind = @race is some(race) and race.move_count > 0
 
+// Each cart stands where its trail ends, or where the race began, so nothing else has moved it.
+tested claim if @race is some(race) {
+  every cart in editor.beach.lineup.carts {
+    match race.moves.last_where(move => move.flavor == cart.flavor) {
+      some(move) => move.to == cart.spot
+      none => race.move_count > race.moves.size or race.start.carts.has(cart)
+    }
+  }
+}
+
 pub fn toggle() {
   if @is_playing { return pause() }
   if not @can_play { return }
@@ -77,6 +87,13 @@ task play {
 
 // Returns false if no cart can do better.
 fn take_turn() -> ignorable Bool {
+  // A turn changes the beach only to what the race has just made of it.
+  claim before editor.follow_race(next) {
+    any Race.advance(_, moved, _) returned some(_) { moved == next }
+  }
+
+  claim never uses editor.change
+
   var beach = editor.beach, current = @race.take() else Race(editor.beach.lineup)
   has_moved = current.advance(edit beach, @stride) is not none
   if has_moved {
