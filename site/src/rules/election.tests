@@ -1,4 +1,5 @@
 import ./grid { Point }
+import ./by_hand { hand_count }
 import ./helpers { Near, cart, crowd_from, group, lineup_from, lineup_of }
 import ./lineup { Lineup }
 
@@ -26,38 +27,6 @@ test "the alphabet settles a tie in any round" {
 
 test "nobody wins on an empty beach" (rule: Rule) {
   expect winner(rule, Tally.of([], lineup_from([]))) is none
-}
-
-// The model is a count by hand. It writes out paper ballots, and shares no code with the page.
-fn paper_ballot(sunbather: Point, carts: [Cart]) -> List<Text> {
-  slips = carts.map(it => {
-    across = sunbather.x - (it.spot.column * 24 + 12)
-    down = sunbather.y - (it.spot.row * 24 + 12)
-    (across.pow(2) + down.pow(2), "{it.flavor.name}")
-  })
-
-  slips.sorted().map(slip => slip.1)
-}
-
-fn hand_count(rule: Rule, crowd: [Point], carts: [Cart]) -> List<(Int, Text)> {
-  ballots = crowd.map(sunbather => paper_ballot(sunbather, carts))
-  totals = carts
-    .map(it => {
-      name = "{it.flavor.name}"
-      ranks = ballots.map(ballot => ballot.find(name) else panic("a cart isn't on a ballot"))
-      score = if rule == :points {
-        ranks.sum(rank => carts.size - 1 - rank)
-      } else {
-        ranks.count(rank => rank == 0)
-      }
-
-      (-score, name)
-    })
-    .sorted()
-
-  if rule != :runoff { return totals }
-  finalists = carts.filter(it => totals[..2].any(total => total.1 == it.flavor.name))
-  hand_count(:single, crowd, finalists) + totals[2..]
 }
 
 test "each rule agrees with a count by hand" (
