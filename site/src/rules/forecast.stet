@@ -72,4 +72,7 @@ pub proof fn keeps_its_promise(beach: Beach, flavor: Flavor, spot: Spot) {
   claim if beach.dropped(flavor, spot) is some(after) {
     after.winner() == forecast.winner_at(beach.rule, spot)
   }
+
+  // No spot where it would win is left off the map.
+  claim if beach.dropped(flavor, spot)?.winner() == flavor { forecast.wins_at(beach.rule, spot) }
 }
