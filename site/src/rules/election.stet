@@ -54,6 +54,9 @@ fn by_votes(tally: Tally) -> List<Standing> {
   claim result.size == tally.carts.size and is_in_order(result)
   claim is_permutation(carts_in(result), tally.carts)
   claim every i, cart in tally.carts { result.has(Standing { cart, score: tally.votes[i] }) }
+  claim every standing in result {
+    any i, cart in tally.carts { standing.cart == cart and standing.score == tally.votes[i] }
+  }
 
   in_order(List.filled_by(tally.carts.size, i => Standing {
     cart: tally.carts[i],
@@ -65,6 +68,9 @@ fn by_points(tally: Tally) -> List<Standing> {
   claim result.size == tally.carts.size and is_in_order(result)
   claim is_permutation(carts_in(result), tally.carts)
   claim every i, cart in tally.carts { result.has(Standing { cart, score: tally.points(i) }) }
+  claim every standing in result {
+    any i, cart in tally.carts { standing.cart == cart and standing.score == tally.points(i) }
+  }
 
   in_order(List.filled_by(tally.carts.size, i => Standing {
     cart: tally.carts[i],

@@ -21,10 +21,15 @@ pub fn Forecast.new(crowd: [Point], lineup: Lineup, flavor: Flavor) -> Forecast 
   }
 
   survey = Survey(crowd, lineup, lineup.position_of(flavor) else never)
+  prove survey.lineup.carts[survey.mover].flavor == flavor
   spots = List.filled_by(spot_count, index => match survey.tally_at(Spot.at(index)) {
     some(tally) => Winners.of(tally)
     none => Winners {}
   })
+
+  prove every index in 0..spot_count {
+    spots[index] == winners_after(crowd, lineup, flavor, Spot.at(index))
+  }
 
   Forecast { flavor, spots }
 }

@@ -2,10 +2,10 @@
 // the page shows, its winner and the results that carts chase are all proved to be these.
 import ./beach { Beach }
 import ./election { Rule, Standing, carts_in, standings }
+import ./grid { Spot }
 import ./lineup { Cart }
 import ./paper { ballots_above, first_choices, points }
 import ./strategy { improves, outcome }
-import ./grid
 
 spec fn beats(cart: Cart, total: Int, rival: Cart, rival_total: Int) -> Bool {
   total > rival_total or (total == rival_total and Int(cart.flavor) < Int(rival.flavor))
@@ -82,7 +82,7 @@ pub proof fn outcomes_are_right(beach: Beach, cart: Cart) {
 }
 
 // What a race calls an improvement is a higher place, or a higher score in the same place.
-pub proof fn gains_are_real(beach: Beach, cart: Cart, spot: grid.Spot) {
+pub proof fn gains_are_real(beach: Beach, cart: Cart, spot: Spot) {
   require beach.lineup.carts.has(cart)
 
   spec moved = Cart { flavor: cart.flavor, spot }
@@ -96,6 +96,8 @@ pub proof fn gains_are_real(beach: Beach, cart: Cart, spot: grid.Spot) {
   if beach.dropped(cart.flavor, spot) is some(after) { outcomes_are_right(after, moved) }
 }
 
+// The rest of this file is the steps of those proofs.
+
 spec fn opening_round(beach: Beach) -> [Standing] {
   standings(if beach.rule == :points { :points } else { :single }, beach.tally())
 }
@@ -106,14 +108,11 @@ proof fn opening_scores_are_right(beach: Beach) {
   }
 
   prove every at, cart in beach.lineup.carts {
-    beach.tally().votes[at] == first_choices(beach, cart)
+    opening_score(beach, cart)
+      == if beach.rule == :points { beach.tally().points(at) } else { beach.tally().votes[at] }
   } by {
+    unfold opening_score(beach, cart)
     paper.votes_are_the_ballots(beach, at)
-  }
-
-  prove every at, cart in beach.lineup.carts {
-    beach.tally().points(at) == points(beach, cart)
-  } by {
     paper.points_are_the_ballots(beach, at)
   }
 }
@@ -124,6 +123,7 @@ proof fn opening_place_is_right(beach: Beach, at: Int) {
 
   order = carts_in(opening_round(beach))
   cart = order[at]
+  unfold opening_place(beach, cart)
   opening_scores_are_right(beach)
   prove is_permutation(order, beach.lineup.carts)
   permutation_distinct(order, beach.lineup.carts, each => each.flavor)
