@@ -43,9 +43,7 @@ spec fn is_in_order(standings: [Standing]) -> Bool {
 
 fn in_order(standings: [Standing]) -> List<Standing> {
   claim is_permutation(result, standings) and is_in_order(result)
-  claim is_permutation(carts_in(result), carts_in(standings)) by {
-    permutation_map(result, standings, standing => standing.cart)
-  }
+  claim is_permutation(carts_in(result), carts_in(standings))
 
   standings.sorted_by(standing => (-i128(standing.score), Int(standing.cart.flavor)))
 }

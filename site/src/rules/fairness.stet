@@ -25,9 +25,6 @@ pub proof fn a_majority_wins(beach: Beach, at: Int) {
   require 2 * beach.crowd.count(sunbather => favorite(sunbather, beach.lineup) == at)
     > beach.crowd.size
   claim beach.winner() == beach.lineup.carts[at].flavor
-
-  votes = beach.tally().votes
-  prove every i, count in votes { i == at or count < votes[at] }
 }
 
 // A runoff never elects a cart that most people would swap for the runner-up.

@@ -21,7 +21,6 @@ pub fn Forecast.new(crowd: [Point], lineup: Lineup, flavor: Flavor) -> Forecast 
   }
 
   survey = Survey(crowd, lineup, lineup.position_of(flavor) else never)
-  prove survey.lineup.carts[survey.mover].flavor == flavor
   spots = List.filled_by(spot_count, index => match survey.tally_at(Spot.at(index)) {
     some(tally) => Winners.of(tally)
     none => Winners {}

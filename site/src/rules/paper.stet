@@ -77,11 +77,11 @@ proof fn carts_below(sunbather: Point, lineup: Lineup, cart: Cart) {
     == lineup.carts.size - 1 - rank(sunbather, lineup, cart)
 
   (ballot, next) = (ranking(sunbather, lineup), rank(sunbather, lineup, cart) + 1)
-  permutation_distinct(ballot, lineup.carts, each => each.flavor)
   prove ballot.all_distinct(each => each.flavor)
   permutation_sum(ballot, lineup.carts, rival => Int(prefers(sunbather, cart, rival)))
   prove every at, rival in ballot { prefers(sunbather, cart, rival) == (at >= next) }
+
+  // The cart gets nothing for the carts down to itself, and a point for each of the rest.
   prove ballot[..next].sum(rival => Int(prefers(sunbather, cart, rival))) == 0
   prove ballot[next..].sum(rival => Int(prefers(sunbather, cart, rival))) == ballot.size - next
-  sum_join(ballot[..next], ballot[next..], rival => Int(prefers(sunbather, cart, rival)))
 }

@@ -92,6 +92,7 @@ pub proof fn gains_are_real(beach: Beach, cart: Cart, spot: Spot) {
         or (place(after, moved) == place(beach, cart)
           and score(after, moved) > score(beach, cart))))
 
+  // Both results are read rightly: the one before the move, and the one after it.
   outcomes_are_right(beach, cart)
   if beach.dropped(cart.flavor, spot) is some(after) { outcomes_are_right(after, moved) }
 }
@@ -111,7 +112,6 @@ proof fn opening_scores_are_right(beach: Beach) {
     opening_score(beach, cart)
       == if beach.rule == :points { beach.tally().points(at) } else { beach.tally().votes[at] }
   } by {
-    unfold opening_score(beach, cart)
     paper.votes_are_the_ballots(beach, at)
     paper.points_are_the_ballots(beach, at)
   }
@@ -146,8 +146,9 @@ proof fn opponents_are_right(beach: Beach) {
     opening_place_is_right(beach, at)
   }
 
-  prove is_permutation(carts_in(order), beach.lineup.carts)
   prove beach.lineup.carts.has(order[0].cart) and beach.lineup.carts.has(order[1].cart)
+
+  // Only these two reach the final, so each is the other's opponent.
   prove every cart in beach.lineup.carts {
     (opening_place(beach, cart) <= 2) == (cart == order[0].cart or cart == order[1].cart)
   }
