@@ -1,7 +1,8 @@
 // Nothing that someone makes on a beach is lost, whatever they do next.
-import test_tabs { open_tab }
+import random { Rng }
+import test_tabs { BrowserTab, css, open_tab }
 import ../rules/helpers { cart, group, lineup_of }
-import ../views/driving { count }
+import ../views/driving { canvas, count, opening_count }
 
 with test_tabs
 
@@ -18,4 +19,51 @@ test "changes to a link's beach are still there when the link is opened again" {
   tab.close()
   if each(false, true) { open_tab(link_with(3)).close() }
   expect count(open_tab(link_with(2))) == ["Mint 2 votes", "Plum 0 votes"]
+}
+
+// A place is a scene's title or a link.
+data Visit { tab: BrowserTab, place: Text }
+type Step = paint | go_to(Text) | reload
+
+fn draw_step(edit rng: Rng) -> Step {
+  places: List<Text> = ["Three winners", "Your beach", link_with(2), link_with(3)]
+  match rng.below(8) {
+    0..=2 => :paint
+    3..=6 => :go_to(places[rng.below(places.size)])
+    else => :reload
+  }
+}
+
+// `left` has the count at each place, as it was last changed.
+fn follow(edit visit: Visit, step: Step, edit left: Map<Text, List<Text>>) {
+  tab = visit.tab
+  match step {
+    :paint => {
+      for key in ["b", "left", "left", "enter"] { tab.press_in(css(canvas), key) }
+      expect count(tab) != left[visit.place]
+      left[visit.place] = count(tab)
+    }
+    :go_to(place) => {
+      if place.starts_with("/") { tab.visit(place) } else { tab.click(place) }
+      visit.place = place
+    }
+    :reload => tab.reload()
+  }
+}
+
+test "after any steps, each scene and each link's beach is as it was last left" {
+  set_time_limit(5m)
+  var rng = random.new(each(1..=3))
+  var left = Map<Text, List<Text>>()
+  left["Three winners"] = opening_count
+  left["Your beach"] = ["Blueberry 0 votes", "Cherry 0 votes", "Mint 0 votes"]
+  for size in [2, 3] {
+    left[link_with(size)] = ["Cherry {size} votes", "Mint 0 votes", "Plum 0 votes"]
+  }
+
+  var visit = Visit { tab: open_tab("/"), place: "Three winners" }
+  for _ in 0..30 {
+    follow(edit visit, draw_step(edit rng), edit left)
+    expect count(visit.tab) == left[visit.place]
+  }
 }
