@@ -3,7 +3,7 @@ import test_tabs { BrowserTab, css, open_tab, wait }
 import ../rules/code
 import ../rules/helpers { cart, group, lineup_of }
 import ../rules/lineup { Flavor }
-import ../views/driving { click, color, count, headline, is_close, point }
+import ../views/driving { click, color, count, headline, is_close, point, saved_beach }
 
 with test_tabs
 
@@ -59,8 +59,7 @@ test "a trail runs from where a cart was to where it is, until the race is rewou
   wait(1s)
   expect headline(tab) == "Move 1: Cherry climbs from 2nd to 1st."
 
-  saved = code.parse(tab.stored(:local, "beach.shared") else "") else panic("nothing was saved")
-  to = saved.lineup.carts[0].spot
+  to = saved_beach(tab).lineup.carts[0].spot
   (column, row) = (F64(36 + to.column) / 2.0, F64(20 + to.row) / 2.0)
 
   // The newest line is nine parts Cherry to one part sand.

@@ -28,7 +28,7 @@ pub fn Scene.story(self) -> Str {
     :scatter => "Press Play, and a single vote drives these five carts apart. Then rewind and play for points, and they huddle in the middle."
     :chase => "With the crowd in a ring, no spot is safe for long. Press Play, and three carts chase each other around the sand forever."
     :own => "This beach is yours. Paint some sunbathers, set out up to six carts, and see which rule rewards the middle and which the edges."
-    :shared => "Someone sent you this beach. Change it as you like, since it's kept apart from your own, until you open another link."
+    :shared => "Someone sent you this beach. Change it as you like, since it's kept apart from your own. If you open another link, this one's link brings it back as you left it."
   }
 }
 

@@ -11,28 +11,29 @@ import ./playback
 import ./shelf
 
 pub var scene = shelf.last_scene()
-pub var beach = shelf.saved_beach(@scene) else @scene.beach()
+pub var beach = shelf.latest(@scene)
 pub var history = undo.History<Beach>.new(max_steps: 200)
-pub var has_shared = shelf.saved_beach(:shared) is not none
 var has_warned = false
 
-live original = @scene.beach()
+live original = shelf.original(@scene)
 pub live is_edited = @beach != @original
 
 pub fn open(next: Scene) {
-  if next != @scene { show(next, shelf.saved_beach(next) else next.beach()) }
+  if next != @scene { show(next) }
 }
 
-pub fn open_shared(take shared: Beach) {
-  @has_shared = true
-  show(:shared, shared)
-  save()
+pub fn open_link(text: Str) {
+  shelf.keep_link(text)
+  show(:shared)
+  if @is_edited {
+    toasts.show("This beach is as you left it. Start the scene over to see it as it was sent.")
+  }
 }
 
-fn show(next: Scene, take opened: Beach) {
+fn show(next: Scene) {
   playback.forget()
   @history.clear()
-  (@scene, @beach) = (next, opened)
+  (@scene, @beach) = (next, shelf.latest(next))
   shelf.save_scene(next)
   if @beach.crowd.is_empty() { hand.set_tool(:paint) } else { carts.pick_up(carts.chosen) }
 }

@@ -22,12 +22,12 @@ task open_links {
   restart on router.fragment()
 
   text = router.fragment().strip_prefix(prefix) else return
-  if code.parse(text) is some(beach) {
-    editor.open_shared(beach)
+  if code.parse(text) is not none {
+    editor.open_link(text)
   } else {
     toasts.show("That link is damaged, so its beach can't be shown.", kind: :error)
   }
 
-  // If the link stayed in the address, a reload would throw away any changes to its beach.
+  // If the link stayed in the address, a reload would go back to it from any other scene.
   router.replace("?")
 }

@@ -3,13 +3,34 @@ import ../rules/beach { Beach }
 import ../rules/code
 import ../rules/scenes { Scene }
 
-pub fn saved_beach(scene: Scene) -> Beach? {
-  code.parse(try Storage.get(:local, "beach.{scene.name}"))
+// The code in the latest link, whose beach is the shared scene.
+var link = Storage.get(:local, "beach.shared") else ""
+live linked = code.parse(@link)
+pub live has_link = @linked is not none
+
+pub fn keep_link(text: Str) {
+  @link = text
+  _ = Storage.set(:local, "beach.shared", text)
+}
+
+// A scene before any changes.
+pub fn original(scene: Scene) -> Beach {
+  if scene == :shared and @linked is some(beach) { beach } else { scene.beach() }
+}
+
+// A scene as it was left.
+pub fn latest(scene: Scene) -> Beach {
+  code.parse(Storage.get(:local, key_of(scene)) else "") else original(scene)
 }
 
 // Returns false if the browser has no room.
 pub fn save_beach(scene: Scene, beach: Beach) -> Bool {
-  Storage.set(:local, "beach.{scene.name}", code.write(beach))
+  Storage.set(:local, key_of(scene), code.write(beach))
+}
+
+// Each link has a key of its own, so that opening one can't wipe out the work on another.
+fn key_of(scene: Scene) -> Text {
+  if scene == :shared { "beach.shared.{@link}" } else { "beach.{scene.name}" }
 }
 
 pub fn last_scene() -> Scene {

@@ -21,6 +21,17 @@ test "changes to a link's beach are still there when the link is opened again" {
   expect count(open_tab(link_with(2))) == ["Mint 2 votes", "Plum 0 votes"]
 }
 
+test "a link's beach says when it has been changed, and can be put back as it was sent" {
+  set_time_limit(2m)
+  tab = open_tab(link_with(2))
+  expect tab.count(css(".toast")) == 0 and tab.is_disabled("Start this scene over")
+  tab.click("Send Cherry home")
+  tab.visit(link_with(2))
+  expect tab.count(css(".toast"), showing: "as you left it") == 1
+  tab.click("Start this scene over")
+  expect count(tab) == ["Cherry 2 votes", "Mint 0 votes", "Plum 0 votes"]
+}
+
 // A place is a scene's title or a link.
 data Visit { tab: BrowserTab, place: Text }
 type Step = paint | go_to(Text) | reload

@@ -58,7 +58,8 @@ pub fn open_beach(beach: Beach, device: Device) -> BrowserTab {
 
 // The beach that `open_beach` opened, as it is now.
 pub fn saved_beach(tab: BrowserTab) -> Beach {
-  code.parse(tab.stored(:local, "beach.shared") else "") else panic("nothing was saved")
+  link = tab.stored(:local, "beach.shared") else panic("no link was opened")
+  code.parse(tab.stored(:local, "beach.shared.{link}") else link) else panic("the save is damaged")
 }
 
 // Presses at the first place and lets go at the last, with a finger if the device has no mouse.

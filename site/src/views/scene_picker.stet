@@ -3,9 +3,10 @@ import icons { Icon }
 import widgets/tabs
 import ../rules/scenes { Scene }
 import ../state/editor
+import ../state/shelf
 
 pub view SceneTabs() {
-  live offered = Scene.all.filter(scene => scene != :shared or editor.has_shared)
+  live offered = Scene.all.filter(scene => scene != :shared or shelf.has_link)
 
   <tabs.Tabs
     id="scenes"
@@ -22,10 +23,8 @@ pub view SceneTabs() {
 pub view Story() {
   <tabs.Panel id="scenes" class="story">
     <p>{editor.scene.story()}</p>
-    if editor.scene != :shared {
-      <button class="link" disabled={not editor.is_edited} on.click={editor.start_over()}>
-        <Icon name={icons.rotate_ccw}/>"Start this scene over"
-      </button>
-    }
+    <button class="link" disabled={not editor.is_edited} on.click={editor.start_over()}>
+      <Icon name={icons.rotate_ccw}/>"Start this scene over"
+    </button>
   </tabs.Panel>
 }
