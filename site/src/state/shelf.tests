@@ -32,6 +32,16 @@ test "a link's beach says when it has been changed, and can be put back as it wa
   expect count(tab) == ["Cherry 2 votes", "Mint 0 votes", "Plum 0 votes"]
 }
 
+test "a tab that was left open doesn't wipe out what was done in another" {
+  set_time_limit(2m)
+  (forgotten, busy) = (open_tab("/"), open_tab("/"))
+  busy.click("Send Mint home")
+  busy.close()
+  forgotten.click("Points for rankings")
+  forgotten.reload()
+  expect count(forgotten) == ["Cherry 96 points", "Blueberry 93 points"]
+}
+
 // A place is a scene's title or a link.
 data Visit { tab: BrowserTab, place: Text }
 type Step = paint | go_to(Text) | reload
