@@ -60,7 +60,13 @@ fn follow(edit visit: Visit, step: Step, edit left: Map<Text, List<Text>>) {
   tab = visit.tab
   match step {
     :paint => {
-      for key in ["b", "left", "left", "enter"] { tab.press_in(css(canvas), key) }
+      // A dab lays no towel where it's crowded, so the brush goes on until it finds room.
+      tab.press_in(css(canvas), "b")
+      for _ in 0..10 {
+        for key in ["left", "enter"] { tab.press(key) }
+        if count(tab) != left[visit.place] { break }
+      }
+
       expect count(tab) != left[visit.place]
       left[visit.place] = count(tab)
     }
@@ -72,7 +78,7 @@ fn follow(edit visit: Visit, step: Step, edit left: Map<Text, List<Text>>) {
   }
 }
 
-test "after any steps, each scene and each link's beach is as it was last left" {
+test "after any steps in two tabs, each scene and each link's beach is as it was last left" {
   set_time_limit(5m)
   var rng = random.new(each(1..=3))
   var left = Map<Text, List<Text>>()
@@ -82,9 +88,9 @@ test "after any steps, each scene and each link's beach is as it was last left" 
     left[link_with(size)] = ["Cherry {size} votes", "Mint 0 votes", "Plum 0 votes"]
   }
 
-  var visit = Visit { tab: open_tab("/"), place: "Three winners" }
+  var visits = List.filled_by(2, _ => Visit { tab: open_tab("/"), place: "Three winners" })
   for _ in 0..30 {
-    follow(edit visit, draw_step(edit rng), edit left)
-    expect count(visit.tab) == left[visit.place]
+    follow(edit visits[rng.below(2)], draw_step(edit rng), edit left)
+    for visit in visits { expect count(visit.tab) == left[visit.place] }
   }
 }
