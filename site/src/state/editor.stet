@@ -1,5 +1,6 @@
 // The scene that's open, its beach and its history. Every edit by hand goes through `change`.
 import extra/undo
+import storage
 import widgets/toasts
 import ../rules/beach { Beach }
 import ../rules/election { Rule }
@@ -36,6 +37,18 @@ fn show(next: Scene) {
   (@scene, @beach) = (next, shelf.latest(next))
   shelf.save_scene(next)
   if @beach.crowd.is_empty() { hand.set_tool(:paint) } else { carts.pick_up(carts.chosen) }
+}
+
+// A tab that kept an old beach would save it over the other tab's work, and so would its Undo.
+live other_tabs = storage.watch("beach.", on.outside_change: catch_up())
+
+fn catch_up() {
+  latest = shelf.latest(@scene)
+  if latest == @beach { return }
+  hand.cancel()
+  playback.forget()
+  @history.clear()
+  @beach = latest
 }
 
 pub fn change(take next: Beach) {

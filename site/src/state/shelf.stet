@@ -1,16 +1,17 @@
 // What the browser keeps between visits: each scene as it was left, and which one was open.
+import page { StorageArea }
 import ../rules/beach { Beach }
 import ../rules/code
 import ../rules/scenes { Scene }
 
 // The code in the latest link, whose beach is the shared scene.
-var link = Storage.get(:local, "beach.shared") else ""
+var link = recall("beach.shared")
 live linked = code.parse(@link)
 pub live has_link = @linked is not none
 
 pub fn keep_link(text: Str) {
   @link = text
-  _ = Storage.set(:local, "beach.shared", text)
+  remember("beach.shared", text)
 }
 
 // A scene before any changes.
@@ -33,8 +34,18 @@ fn key_of(scene: Scene) -> Text {
   if scene == :shared { "beach.shared.{@link}" } else { "beach.{scene.name}" }
 }
 
-pub fn last_scene() -> Scene {
-  Scene.from_name(Storage.get(:local, "scene") else "") else :three_winners
+pub fn last_scene() -> Scene { Scene.from_name(recall("scene")) else :three_winners }
+
+pub fn save_scene(scene: Scene) { remember("scene", scene.name) }
+
+// A tab comes back to what it had open, and a new tab starts with what was opened last in any.
+fn remember(key: Str, text: Str) {
+  for area in [StorageArea.session, StorageArea.local] { _ = Storage.set(area, key, text) }
 }
 
-pub fn save_scene(scene: Scene) { _ = Storage.set(:local, "scene", scene.name) }
+// What a tab starts with is its own from then on.
+fn recall(key: Str) -> Text {
+  text = Storage.get(:session, key) else Storage.get(:local, key) else ""
+  _ = Storage.set(:session, key, text)
+  text
+}

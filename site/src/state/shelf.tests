@@ -1,8 +1,8 @@
 // Nothing that someone makes on a beach is lost, whatever they do next.
 import random { Rng }
-import test_tabs { BrowserTab, css, open_tab }
+import test_tabs { BrowserTab, css, open_tab, wait }
 import ../rules/helpers { cart, group, lineup_of }
-import ../views/driving { canvas, count, opening_count }
+import ../views/driving { canvas, count, opening_count, press }
 
 with test_tabs
 
@@ -40,6 +40,39 @@ test "a tab that was left open doesn't wipe out what was done in another" {
   forgotten.click("Points for rankings")
   forgotten.reload()
   expect count(forgotten) == ["Cherry 96 points", "Blueberry 93 points"]
+}
+
+test "a hidden tab has caught up when it's shown again" {
+  set_time_limit(2m)
+  (away, busy) = (open_tab("/"), open_tab("/"))
+  away.hide()
+  busy.click("Send Mint home")
+  away.show()
+  expect count(away) == ["Cherry 96 votes", "Blueberry 93 votes"]
+}
+
+test "another tab's change ends a drag or a race here, and can't be undone from here" {
+  set_time_limit(2m)
+  (tab, other) = (open_tab("/"), open_tab("/"))
+  tab.set_frame_rate(5)
+  is_racing = each(false, true)
+  tab.click(if is_racing { "Play" } else { "Add a cart" })
+  if not is_racing { press(tab, 39, 0) }
+  other.click("Start this scene over")
+  if not is_racing { tab.pointer_up() }
+  wait(1s)
+  expect count(tab) == opening_count and count(other) == opening_count
+  expect tab.is_disabled("Undo") and tab.is_disabled("Rewind") and tab.is_visible("Play")
+}
+
+test "a change to another scene leaves a race here running" {
+  set_time_limit(2m)
+  (tab, other) = (open_tab("/"), open_tab("/"))
+  tab.set_frame_rate(5)
+  other.click("The spoiler")
+  tab.click("Play")
+  other.click("Send Orange home")
+  expect tab.is_visible("Pause") and tab.is_enabled("Undo")
 }
 
 // A place is a scene's title or a link.
