@@ -75,6 +75,16 @@ test "a change to another scene leaves a race here running" {
   expect tab.is_visible("Pause") and tab.is_enabled("Undo")
 }
 
+test "a browser that can't save still has a scene's changes after a look at another" {
+  set_time_limit(2m)
+  tab = open_tab("/")
+  tab.set_storage_full(true)
+  tab.click("Send Mint home")
+  tab.click("The spoiler")
+  tab.click("Three winners")
+  expect count(tab) == ["Cherry 96 votes", "Blueberry 93 votes"]
+}
+
 // A place is a scene's title or a link.
 data Visit { tab: BrowserTab, place: Text }
 type Step = paint | go_to(Text) | reload
