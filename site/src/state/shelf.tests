@@ -121,9 +121,7 @@ fn follow(edit visit: Visit, step: Step, edit left: Map<Text, List<Text>>) {
   }
 }
 
-test "after any steps in two tabs, each scene and each link's beach is as it was last left" {
-  set_time_limit(5m)
-  var rng = random.new(each(1..=3))
+fn first_counts() -> Map<Text, List<Text>> {
   var left = Map<Text, List<Text>>()
   left["Three winners"] = opening_count
   left["Your beach"] = ["Blueberry 0 votes", "Cherry 0 votes", "Mint 0 votes"]
@@ -131,9 +129,28 @@ test "after any steps in two tabs, each scene and each link's beach is as it was
     left[link_with(size)] = ["Cherry {size} votes", "Mint 0 votes", "Plum 0 votes"]
   }
 
+  left
+}
+
+test "after any steps in two tabs, each scene and each link's beach is as it was last left" {
+  set_time_limit(5m)
+  var rng = random.new(each(1..=3)), left = first_counts()
   var visits = List.filled_by(2, _ => Visit { tab: open_tab("/"), place: "Three winners" })
   for _ in 0..30 {
     follow(edit visits[rng.below(2)], draw_step(edit rng), edit left)
     for visit in visits { expect count(visit.tab) == left[visit.place] }
+  }
+}
+
+// Unsaved work can't outlast a reload, so in place of one the storage fills up or is freed.
+test "while the page is open, nothing is lost, whether or not the browser can save" {
+  set_time_limit(5m)
+  var rng = random.new(each(4..=5)), left = first_counts(), is_full = true
+  var visit = Visit { tab: open_tab("/"), place: "Three winners" }
+  for _ in 0..30 {
+    visit.tab.set_storage_full(is_full)
+    step = draw_step(edit rng)
+    if step == :reload { is_full = not is_full } else { follow(edit visit, step, edit left) }
+    expect count(visit.tab) == left[visit.place]
   }
 }
