@@ -29,5 +29,5 @@ task open_links {
   }
 
   // If the link stayed in the address, a reload would go back to it from any other scene.
-  router.replace("?")
+  router.replace("/")
 }

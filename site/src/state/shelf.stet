@@ -9,6 +9,9 @@ var link = recall("beach.shared")
 live linked = code.parse(@link)
 pub live has_link = @linked is not none
 
+// What the browser had no room for, which lasts until the page is closed.
+var unsaved = Map<Text, Beach>()
+
 pub fn keep_link(text: Str) {
   @link = text
   remember("beach.shared", text)
@@ -21,12 +24,16 @@ pub fn original(scene: Scene) -> Beach {
 
 // A scene as it was left.
 pub fn latest(scene: Scene) -> Beach {
-  code.parse(Storage.get(:local, key_of(scene)) else "") else original(scene)
+  name = key_of(scene)
+  @unsaved.get(name) else code.parse(Storage.get(:local, name) else "") else original(scene)
 }
 
 // Returns false if the browser has no room.
 pub fn save_beach(scene: Scene, beach: Beach) -> Bool {
-  Storage.set(:local, key_of(scene), code.write(beach))
+  name = key_of(scene)
+  is_saved = Storage.set(:local, name, code.write(beach))
+  if is_saved { _ = @unsaved.swap_remove(name) } else { @unsaved[name] = beach }
+  is_saved
 }
 
 // Each link has a key of its own, so that opening one can't wipe out the work on another.
