@@ -80,6 +80,19 @@ test "a damaged link or save gives the first scene" {
   expect tab.count(role(:tab)) == 6
 }
 
+test "a link that has lost its end is called damaged, and doesn't elect someone else" {
+  set_time_limit(2m)
+  tab = open_tab("/")
+  tab.click("Runoff")
+  tab.click("Copy a link")
+  (_, fragment) = (tab.copied() else "").cut('#')
+  whole = fragment else panic("the link has no beach")
+
+  friend = open_tab("/#{whole[..whole.size - 40]}", browser: "friend")
+  expect count(friend) == opening_count
+  expect friend.has_text(css(".toasts"), "That link is damaged")
+}
+
 test "a browser that can't save says so once" {
   tab = open_tab("/")
   tab.set_storage_full(true)
