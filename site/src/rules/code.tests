@@ -18,6 +18,16 @@ test "a beach reads back as it was written" (
   expect parse(write(beach)) == beach
 }
 
+test "any link is refused if it's cut short, wherever the cut falls" (
+  rule: Rule,
+  people: [Point],
+  carts: [(Flavor, Near, Near)],
+) {
+  beach = Beach { crowd: people.first_items(most_sunbathers), lineup: lineup_from(carts), rule }
+  text = write(beach)
+  for end in 0..text.size { expect parse(text[..end]) is none }
+}
+
 test "a damaged link is refused" {
   (good, bad) = each(
     ("010202", "020202"),  // a later version
