@@ -1,6 +1,6 @@
 // The scene that's open, its beach and its history. Every edit by hand goes through `change`.
-import extra/undo
 import storage
+import extra/undo
 import widgets/toasts
 import ../rules/beach { Beach }
 import ../rules/election { Rule }
