@@ -1,5 +1,5 @@
 import test_tabs { BrowserTab, css, open_tab, wait }
-import ./driving { click, count, headline, opening_count, point, press }
+import ./driving { canvas, click, count, headline, opening_count, pixel, point, press }
 
 with test_tabs
 
@@ -26,6 +26,21 @@ test "painted sunbathers vote for the nearest cart, and a stroke is one step to 
   expect ballots(tab) == painted
   tab.click("Undo")
   expect count(tab) == opening_count and tab.is_disabled("Undo")
+}
+
+test "a brush that's held still goes on painting after a second finger has come and gone" {
+  set_time_limit(2m)
+  tab = open_tab("/")
+  tab.click("Your beach")
+  (held, stray) = (pixel(tab, 5.0, 5.0), pixel(tab, 30.0, 20.0))
+  tab.finger_down(css(canvas), held.0, held.1)
+  tab.finger_down(css(canvas), stray.0, stray.1, finger: 2)
+  tab.finger_up(finger: 2)
+  before = ballots(tab)
+  wait(200ms)
+  tab.finger_up()
+  expect ballots(tab) > before
+  expect count(tab) == ["Blueberry {ballots(tab)} votes", "Cherry 0 votes", "Mint 0 votes"]
 }
 
 test "a quick sweep of the eraser leaves no gaps, and an empty beach has no winner" {
