@@ -65,6 +65,9 @@ tested claim match @gesture?.work {
 
 tested claim not (@is_busy and playback.is_playing)
 
+// A gesture never loses its place on the sand.
+tested claim if @is_busy { @position is not none }
+
 pub fn set_tool(next: Tool) {
   cancel()
   @tool = next
