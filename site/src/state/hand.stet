@@ -112,7 +112,10 @@ pub fn tap() {
   lift(keyboard)
 }
 
-pub fn leave() { @position = none }
+// A gesture's own pointer is followed off the canvas, so one that leaves meanwhile is another.
+pub fn leave() {
+  if not @is_busy { @position = none }
+}
 
 pub fn lose(pointer: Int) {
   if @gesture?.pointer == pointer { cancel() }
