@@ -43,6 +43,17 @@ test "two carts settle, and playing stops by itself" {
   expect headline(tab) == "Settled after 24 moves. No cart can do better anywhere."
 }
 
+test "the chase goes around the sand, even after leaps were tried in another scene" {
+  set_time_limit(2m)
+  tab = open_tab("/")
+  tab.set_frame_rate(5)
+  tab.click("Leaps")
+  tab.click("The endless chase")
+  for _ in 0..18 { tab.press("n") }
+  expect tab.texts(css(".caption small"))
+    == ["The carts average 8.0 spots from the middle. They started at 9.0."]
+}
+
 test "leaving a scene stops its race, and an empty beach starts with the brush in hand" {
   tab = open_tab("/")
   tab.set_frame_rate(5)
