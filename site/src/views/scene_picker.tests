@@ -1,4 +1,4 @@
-import test_tabs { css, open_blank_tab, open_tab, role, wait }
+import test_tabs { BrowserTab, css, open_blank_tab, open_tab, role, wait }
 import ./driving { click, count, headline, opening_count }
 
 with test_tabs
@@ -52,6 +52,27 @@ test "the chase goes around the sand, even after leaps were tried in another sce
   for _ in 0..18 { tab.press("n") }
   expect tab.texts(css(".caption small"))
     == ["The carts average 8.0 spots from the middle. They started at 9.0."]
+}
+
+fn after_three_moves(tab: BrowserTab) -> List<Text> {
+  tab.set_frame_rate(5)
+  for _ in 0..3 { tab.press("n") }
+  count(tab) + tab.texts(css(".caption"))
+}
+
+test "a scene that's opened or started over plays as on a first visit, whatever was set before" {
+  set_time_limit(5m)
+  (scene, is_started_over) =
+    each((Scene.spoiler, false), (Scene.middle, true), (Scene.scatter, false), (Scene.chase, true))
+  (fresh, used) = (open_tab("/", browser: "fresh"), open_tab("/"))
+  fresh.click(scene.title)
+  if is_started_over { used.click(scene.title) }
+  for control in ["Leaps", "Points for rankings", "Add a cart", "One move", "Erase"] {
+    used.click(control)
+  }
+
+  used.click(if is_started_over { "Start this scene over" } else { scene.title })
+  expect after_three_moves(used) == after_three_moves(fresh)
 }
 
 test "leaving a scene stops its race, and an empty beach starts with the brush in hand" {
