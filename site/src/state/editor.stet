@@ -32,7 +32,7 @@ pub fn open_link(text: Str) {
 }
 
 fn show(next: Scene) {
-  playback.forget()
+  playback.start_afresh()
   @history.clear()
   (@scene, @beach) = (next, shelf.latest(next))
   shelf.save_scene(next)
@@ -66,7 +66,7 @@ pub fn set_lineup(lineup: Lineup) { change(Beach { ..@beach, lineup }) }
 
 pub fn start_over() {
   change(@original)
-  playback.forget()
+  playback.start_afresh()
 }
 
 // A whole race is one step to undo.

@@ -67,6 +67,12 @@ pub fn forget() {
   (@race, @progress) = (none, 1.0)
 }
 
+// The scenes' stories are told for small steps.
+pub fn start_afresh() {
+  forget()
+  @stride = :steps
+}
+
 fn clear_the_sand() {
   hand.set_tool(:move)
   carts.hide_map()
