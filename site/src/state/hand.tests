@@ -1,8 +1,9 @@
 // Where a cart comes down, for drags that are too short or too near an edge to be obvious.
 import test_tabs { BrowserTab }
+import ../rules/code
 import ../rules/helpers { cart, group, lineup_of, spot }
 import ../rules/grid { Spot }
-import ../views/driving { Device, count, drag, open_beach, saved_beach }
+import ../views/driving { Device, count, drag, headline, open_beach, open_on, pixel, saved_beach }
 
 with test_tabs
 
@@ -51,4 +52,34 @@ test "a cart comes down on the spot under the pointer, right up to that spot's c
     expect mint(tab) == spot(column, row)
     from = (F64(column), F64(row))
   }
+}
+
+fn pixels_per_spot(tab: BrowserTab) -> F64 { pixel(tab, 1.0, 0.0).0 - pixel(tab, 0.0, 0.0).0 }
+
+fn in_first_scene(tab: BrowserTab, flavor: Flavor) -> Spot? {
+  (try code.parse(try tab.stored(:local, "beach.three_winners"))).lineup.spot_of(flavor)
+}
+
+test "on a phone, a tap on a parasol that slips 7 pixels shows the map, and moves nothing" {
+  set_time_limit(2m)
+  tab = open_on(:phone, "/")
+  tab.tap("One move")
+  expect in_first_scene(tab, :cherry) == spot(29, 12)
+  drag(tab, :phone, [(29.0, 11.0), (29.0 + 7.0 / pixels_per_spot(tab), 11.0)])
+  expect headline(tab).starts_with("Cherry would win")
+  expect in_first_scene(tab, :cherry) == spot(29, 12)
+  expect count(tab) == ["Blueberry 80 votes", "Cherry 69 votes", "Mint 40 votes"]
+  expect tab.is_enabled("Rewind")
+}
+
+// The mouse aims just inside each whole unit. On the line between two, the browser's rounding
+// decides which it's in.
+test "a finger's drag of one spot on a phone, or a mouse's of 11 units, lands on the next spot" {
+  set_time_limit(2m)
+  (device, from, to) =
+    each((Device.phone, 31.0, 30.0), (Device.laptop, 31.0 - 4.99 / 24.0, 31.0 - 15.99 / 24.0))
+  tab = open_on(device, "/")
+  drag(tab, device, [(from, 14.0), (to, 14.0)])
+  expect in_first_scene(tab, :cherry) == spot(30, 14)
+  expect count(tab) == ["Blueberry 80 votes", "Cherry 67 votes", "Mint 42 votes"]
 }

@@ -47,13 +47,17 @@ pub table Device | width: Int | height: Int | pixel_ratio: F64 | has_touch: Bool
   phone          | 360        | 780         | 3.0              | true
 }
 
-pub fn open_beach(beach: Beach, device: Device) -> BrowserTab {
+pub fn open_on(device: Device, address: Str) -> BrowserTab {
   tab = open_blank_tab()
   if device.has_touch { tab.add_touch_screen() }
   tab.resize(device.width, device.height, pixel_ratio: device.pixel_ratio)
-  tab.visit("/#beach={code.write(beach)}")
+  tab.visit(address)
   tab.set_frame_rate(5)
   tab
+}
+
+pub fn open_beach(beach: Beach, device: Device) -> BrowserTab {
+  open_on(device, "/#beach={code.write(beach)}")
 }
 
 // The beach that `open_beach` opened, as it is now.
