@@ -1,9 +1,14 @@
 // Where a cart comes down, for drags that are too short or too near an edge to be obvious.
+import math { tau }
+import random
 import test_tabs { BrowserTab }
 import ../rules/code
 import ../rules/helpers { cart, group, lineup_of, spot }
 import ../rules/grid { Spot }
-import ../views/driving { Device, count, drag, headline, open_beach, open_on, pixel, saved_beach }
+import ../views/driving {
+  Device, color, count, drag, headline, hold, is_close, let_go, open_beach, open_on, pixel,
+  saved_beach,
+}
 
 with test_tabs
 
@@ -82,4 +87,58 @@ test "a finger's drag of one spot on a phone, or a mouse's of 11 units, lands on
   drag(tab, device, [(from, 14.0), (to, 14.0)])
   expect in_first_scene(tab, :cherry) == spot(30, 14)
   expect count(tab) == ["Blueberry 80 votes", "Cherry 67 votes", "Mint 42 votes"]
+}
+
+// This looks at the frame's sides and foot, since the cart may hide its top.
+fn is_framed(tab: BrowserTab, at: Spot) -> Bool {
+  [(-0.5, 0.25), (0.5, 0.25), (0.0, 0.5)].all(((across, down)) => {
+    is_close(color(tab, F64(at.column) + across, F64(at.row) + down), 0x33, 0x26, 0x1c)
+  })
+}
+
+fn spot_under(place: (F64, F64)) -> Spot {
+  spot(place.0.round().to_int_clamped(0, 39), place.1.round().to_int_clamped(0, 24))
+}
+
+// A cart on the edge can be pressed off the grid, where the nearest point of the sand says little
+// about how far a finger has gone.
+test "on any screen, a press is a tap until it passes the limit, and the frame says so" {
+  set_time_limit(5m)
+  (device, home) = each(
+    (Device.phone, spot(11, 10)),
+    (Device.phone, spot(0, 0)),
+    (Device.small_tablet, spot(39, 0)),
+    (Device.large_tablet, spot(11, 10)),
+    (Device.narrow_window, spot(11, 10)),
+  )
+  lineup = lineup_of([cart(:cherry, 25, 20), cart(:mint, home.column, home.row)])
+  start = Beach { crowd: group(1, 20, 15), lineup, rule: :single }
+  tab = open_beach(start, device)
+
+  // These are in spots. A mouse is only followed to the whole unit, so its limit is less sharp.
+  limit = max(10.0 / 24.0, if device.has_touch { 8.0 / pixels_per_spot(tab) } else { 0.0 })
+  margin = if device.has_touch { 0.01 } else { 0.15 }
+  var dice = random.new(Int(device) + home.index()), taps = 0, moves = 0
+  for _ in 0..14 {
+    from = (F64(home.column) + 1.2 * dice.float() - 0.6, F64(home.row) + 1.6 * dice.float() - 1.2)
+    var path: List<(F64, F64)> = [from], is_drag = false
+    for _ in 0..=dice.below(2) {
+      (share, angle) = ([0.4, 1.0 - margin, 1.0 + margin][dice.below(3)], tau * dice.float())
+      path.push((from.0 + share * limit * angle.cos(), from.1 + share * limit * angle.sin()))
+      if share > 1.0 { is_drag = true }
+    }
+
+    landing = if is_drag { spot_under(path[path.size - 1]) } else { home }
+    hold(tab, device, path)
+    expect is_framed(tab, landing)
+    let_go(tab, device)
+    expect saved_beach(tab) == start.dropped(:mint, landing)
+    expect tab.is_disabled("Undo") == (landing == home)
+    if not is_drag { taps += 1 }
+    if landing == home { continue }
+    moves += 1
+    tab.click("Undo")
+  }
+
+  expect taps > 0 and moves > 0
 }

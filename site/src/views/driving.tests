@@ -45,6 +45,9 @@ pub table Device | width: Int | height: Int | pixel_ratio: F64 | has_touch: Bool
   laptop         | 1280       | 800         | 1.0              | false
   monitor        | 1920       | 1200        | 1.25             | false
   phone          | 360        | 780         | 3.0              | true
+  small_tablet   | 600        | 960         | 2.0              | true
+  large_tablet   | 1600       | 1100        | 1.0              | true
+  narrow_window  | 500        | 900         | 2.0              | false
 }
 
 pub fn open_on(device: Device, address: Str) -> BrowserTab {
@@ -66,8 +69,8 @@ pub fn saved_beach(tab: BrowserTab) -> Beach {
   code.parse(tab.stored(:local, "beach.shared.{link}") else link) else panic("the save is damaged")
 }
 
-// Presses at the first place and lets go at the last, with a finger if the device has no mouse.
-pub fn drag(tab: BrowserTab, device: Device, places: [(F64, F64)]) {
+// Presses at the first place and goes by way of the rest, with a finger if the device has no mouse.
+pub fn hold(tab: BrowserTab, device: Device, places: [(F64, F64)]) {
   for at, (column, row) in places {
     (x, y) = pixel(tab, column, row)
     if not device.has_touch {
@@ -79,6 +82,13 @@ pub fn drag(tab: BrowserTab, device: Device, places: [(F64, F64)]) {
       tab.finger_move(css(canvas), x, y)
     }
   }
+}
 
+pub fn let_go(tab: BrowserTab, device: Device) {
   if device.has_touch { tab.finger_up() } else { tab.pointer_up() }
+}
+
+pub fn drag(tab: BrowserTab, device: Device, places: [(F64, F64)]) {
+  hold(tab, device, places)
+  let_go(tab, device)
 }
