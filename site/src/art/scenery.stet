@@ -2,6 +2,7 @@
 import browser
 import math { tau }
 import random
+import ../rules/drag { Aim, Finger }
 import ../rules/grid
 
 // The picture has a margin round the grid, so that a cart on the edge isn't cut off.
@@ -10,8 +11,13 @@ pub const top = 58.0
 pub const width = F64(grid.width) + 2.0 * left
 pub const height = F64(grid.height) + top + 14.0
 
+pub fn aim_of(event: PointerEvent) -> Aim {
+  finger = Finger { x: event.client_x, y: event.client_y, unit: event.width / width }
+  Aim { point: point_under(event), finger: if event.touch { finger } else { none } }
+}
+
 // The point of the sand that's nearest to a pointer on the picture.
-pub fn point_under(event: PointerEvent) -> grid.Point {
+fn point_under(event: PointerEvent) -> grid.Point {
   scale = width / event.width
   grid.Point {
     x: (event.x * scale - left).to_int_clamped(0, grid.width - 1),

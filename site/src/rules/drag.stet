@@ -7,45 +7,68 @@ import ./lineup { Flavor }
 // A hand shakes a little, and that shouldn't move a cart that was only clicked.
 const wobble = 10
 
+// A finger slips by this many pixels, however small the sand is drawn.
+const slip = 8.0
+
+// Where a finger is in the window, and how long a unit of the sand is there, all in pixels.
+pub data Finger { x: F64, y: F64, unit: F64 }
+
+// Where a pointer is. `point` is the nearest point of the sand, so it stops at the edge.
+pub data Aim { point: Point, finger: Finger? = none }
+
+fn has_left(anchor: Aim, to: Aim) -> Bool {
+  if anchor.finger is some(down) and to.finger is some(now) {
+    return (now.x - down.x).hypot(now.y - down.y) > max(slip, F64(wobble) * down.unit)
+  }
+
+  squared_distance(anchor.point, to.point) > wobble * wobble
+}
+
 // `draft` is the beach as it would be if the cart were let go now. `anchor` is where the cart was
 // picked up, until the pointer has left that place.
 pub type Drag {
   pub readonly start: Beach,
   pub readonly flavor: Flavor,
   pub readonly draft: Beach,
-  anchor: Point?,
+  anchor: Aim?,
 }
   // Nothing changes but where this one cart stands.
   claim @draft.lineup.spot_of(@flavor) is some(spot) and @start.dropped(@flavor, spot) == @draft
 
-pub fn Drag.new(start: Beach, flavor: Flavor, anchor: Point?) -> Drag {
+pub fn Drag.new(start: Beach, flavor: Flavor, anchor: Aim?) -> Drag {
   require start.lineup.has(flavor)
   claim result.start == start and result.draft == start
-  claim result.flavor == flavor and result.anchor == anchor
+  claim result.flavor == flavor and identical(result.anchor, anchor)
 
   Drag { start, flavor, draft: start, anchor }
 }
 
 // Over a rival's spot, the cart waits on the last free one.
-pub fn Drag.carry(edit self, to: Point) {
-  spec is_click = old @anchor is some(anchor) and squared_distance(anchor, to) <= 10 * 10
+pub fn Drag.carry(edit self, to: Aim) {
+  spec is_click = old @anchor is some(anchor) and match (anchor.finger, to.finger) {
+    (some(down), some(now)) =>
+      not ((now.x - down.x).hypot(now.y - down.y) > max(8.0, 10.0 * down.unit))
+    else => squared_distance(anchor.point, to.point) <= 10 * 10
+  }
+
+  spec spot = to.point.spot()
   claim never panics
   claim @start == old @start and @flavor == old @flavor
   claim if is_click {
     identical(self, old self)
   } else {
-    @anchor is none and @draft == (@start.dropped(@flavor, to.spot()) else old @draft)
+    @anchor is none and @draft == (@start.dropped(@flavor, spot) else old @draft)
   }
 
   // If the pointer is on a winning spot of the map, the cart is there and wins.
   claim if not is_click
-      and Forecast(@start.crowd, @start.lineup, @flavor).wins_at(@start.rule, to.spot()) {
-    @draft.lineup.spot_of(@flavor) == to.spot() and @draft.winner() == @flavor
+      and Forecast(@start.crowd, @start.lineup, @flavor).wins_at(@start.rule, spot) {
+    @draft.lineup.spot_of(@flavor) == spot and @draft.winner() == @flavor
   } by {
-    keeps_its_promise(@start, @flavor, to.spot())
+    keeps_its_promise(@start, @flavor, spot)
   }
 
-  if @anchor is some(anchor) and squared_distance(anchor, to) <= wobble * wobble { return }
+  if @anchor is some(anchor) and not has_left(anchor, to) { return }
   @anchor = none
-  if @start.dropped(@flavor, to.spot()) is some(next) { @draft = next }
+  if @start.dropped(@flavor, to.point.spot()) is some(next) { @draft = next }
 }

@@ -3,7 +3,7 @@
 import random
 import ../rules/beach { Beach }
 import ../rules/crowd
-import ../rules/drag { Drag }
+import ../rules/drag { Aim, Drag }
 import ../rules/grid { Point, squared_distance }
 import ../rules/lineup { Flavor }
 import ./carts
@@ -74,25 +74,25 @@ pub fn set_tool(next: Tool) {
   if next != :move { carts.hide_map() }
 }
 
-pub fn press(pointer: Int, at: Point, cart_scale: F64 = 1.0) {
+pub fn press(pointer: Int, at: Aim, cart_scale: F64 = 1.0) {
   if @gesture is not none { return }
-  @position = at
+  @position = at.point
   match @tool {
     :move => grab(pointer, at, cart_scale)
     :paint | :erase => {
       begin(pointer, :brushing(editor.beach))
-      stroke(at)
+      stroke(at.point)
     }
     :ask => return
   }
 }
 
-pub fn move(pointer: Int, to: Point) {
+pub fn move(pointer: Int, to: Aim) {
   if @gesture is some(gesture) and gesture.pointer != pointer { return }
-  from = @position else to
-  @position = to
+  from = @position else to.point
+  @position = to.point
   if @tool == :move { return carry(to) }
-  for at in crowd.dabs_between(from, to) { stroke(at) }
+  for at in crowd.dabs_between(from, to.point) { stroke(at) }
 }
 
 pub fn lift(pointer: Int) {
@@ -108,7 +108,7 @@ pub fn nudge(across: i8, down: i8) {
 // A press and a release of the brush where it is.
 pub fn tap() {
   if @tool == :move { return }
-  press(keyboard, @position else center_of_sand)
+  press(keyboard, Aim { point: @position else center_of_sand })
   lift(keyboard)
 }
 
@@ -157,8 +157,8 @@ fn stroke(at: Point) {
 }
 
 // A press on open sand sends the cart whose map is showing there, which is easier than a drag.
-fn grab(pointer: Int, at: Point, cart_scale: F64) {
-  if cart_near(at, cart_scale) is some(flavor) {
+fn grab(pointer: Int, at: Aim, cart_scale: F64) {
+  if cart_near(at.point, cart_scale) is some(flavor) {
     carts.pick_up(flavor)
     begin(pointer, :carrying(Drag(editor.beach, flavor, at)))
   } else if carts.is_map_shown {
@@ -167,7 +167,7 @@ fn grab(pointer: Int, at: Point, cart_scale: F64) {
   }
 }
 
-fn carry(to: Point) {
+fn carry(to: Aim) {
   if edit @gesture is some(held) and edit held.work is :carrying(drag) { drag.carry(to) }
 }
 

@@ -24,7 +24,7 @@ const mint_wins: List<Text> = ["Mint 1 vote", "Cherry 0 votes"]
 
 test "a drag of just over half a spot reaches the next one, and wins there" {
   set_time_limit(2m)
-  device = each(Device.laptop, Device.phone)
+  device = each(Device.laptop, Device.large_tablet)
   tab = open_neighbors(device)
   drag(tab, device, [(11.0, 10.0), (11.0, 9.4)])
   expect mint(tab) == spot(11, 9) and count(tab) == mint_wins
@@ -32,11 +32,11 @@ test "a drag of just over half a spot reaches the next one, and wins there" {
 
 test "a shake across the edge of a spot is only a click, and a little more is a drag" {
   set_time_limit(2m)
-  device = each(Device.laptop, Device.phone)
+  (device, past_limit) = each((Device.laptop, 9.1), (Device.phone, 8.7))
   tab = open_neighbors(device)
   drag(tab, device, [(11.0, 9.65), (11.0, 9.35)])
   expect mint(tab) == spot(11, 10) and tab.is_disabled("Undo")
-  drag(tab, device, [(11.0, 9.65), (11.0, 9.1)])
+  drag(tab, device, [(11.0, 9.65), (11.0, past_limit)])
   expect mint(tab) == spot(11, 9) and count(tab) == mint_wins
 }
 

@@ -1,7 +1,7 @@
 // The canvas.
 import browser
 import ../art/picture { Picture }
-import ../art/scenery { cart_scale, point_under }
+import ../art/scenery { aim_of, cart_scale }
 import ../art/trails { Trails }
 import ../state/carts
 import ../state/hand
@@ -39,10 +39,10 @@ pub view Stage() {
     on.keydown={keys.on_beach(event)}
     on.pointerdown={
       if event.button == 0 {
-        hand.press(event.id, point_under(event), cart_scale: cart_scale(event.width))
+        hand.press(event.id, aim_of(event), cart_scale: cart_scale(event.width))
       }
     }
-    on.pointermove={hand.move(event.id, point_under(event))}
+    on.pointermove={hand.move(event.id, aim_of(event))}
     on.pointerup={hand.lift(event.id)}
     on.pointercancel={hand.lose(event.id)}
     on.pointerleave={if not event.touch or hand.tool != :ask { hand.leave() }}
