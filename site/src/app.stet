@@ -1,4 +1,5 @@
 // Ice Cream Cart Politics: where on a beach would a cart win a vote?
+import widgets/dialog
 import widgets/toasts
 import widgets/tooltips
 import ./state/editor
@@ -16,6 +17,9 @@ import ./views/transport { Transport }
 
 // Nothing but a turn can pass a change off as a cart's own move.
 claim never uses editor.follow_race except [playback.take_turn]
+
+// Starting over never takes away painting or erasing without a yes.
+claim before editor.start_over() { not editor.is_crowd_edited or dialog.confirm returned true }
 
 view Page() {
   <main on.keydown={keys.on_page(event)}>

@@ -18,6 +18,7 @@ var has_warned = false
 
 live original = shelf.original(@scene)
 pub live is_edited = @beach != @original
+pub live is_crowd_edited = @beach.crowd != @original.crowd
 
 pub fn open(next: Scene) {
   if next != @scene { show(next) }

@@ -1,6 +1,8 @@
 // Starting over takes away painting and erasing only when someone has agreed to it.
-import test_tabs { BrowserTab, css, open_tab }
-import ../views/driving { click, count, headline, opening_count }
+import random { Rng }
+import test_tabs { BrowserTab, css, open_tab, wait }
+import ../rules/code
+import ../views/driving { click, count, headline, opening_count, press }
 
 with test_tabs
 
@@ -54,4 +56,135 @@ test "there's no question if only the carts and the rule have changed" {
   tab = open_scene(:three_winners)
   for control in ["Send Mint home", "Runoff", restart] { tab.click(control) }
   expect not is_asking(tab) and count(tab) == opening_count and tab.is_checked("Single vote")
+}
+
+// The shared scene's link has the spoiler's beach in it.
+const link = code.write(Scene.spoiler.beach())
+
+fn saved(tab: BrowserTab, scene: Scene, first: Beach) -> Beach {
+  name = if scene == :shared { "beach.shared.{link}" } else { "beach.{scene.name}" }
+  code.parse(tab.stored(:local, name) else "") else first
+}
+
+// The caption and Rewind stand for the trails, since they're all drawn from the race.
+fn all_that_shows(tab: BrowserTab) -> (List<Text>, List<Bool>) {
+  (
+    tab.texts(css(".count li, .caption, .pills [aria-pressed=true], .rule:has(:checked)")),
+    ["Undo", "Redo", "Rewind"].map(control => tab.is_enabled(control)),
+  )
+}
+
+// The brush goes where there's room for towels, and the eraser where there's a crowd.
+fn fiddle(tab: BrowserTab, edit dice: Rng, uses_brush: Bool) {
+  if uses_brush {
+    (key, row) = if dice.below(2) == 0 or tab.is_visible("0 ballots") {
+      ("b", 2)
+    } else {
+      ("e", 13)
+    }
+
+    tab.press(key)
+    click(tab, 6 + dice.below(5), row)
+  }
+
+  if dice.below(2) == 0 { tab.click("Leaps") }
+  for _ in 0..2 { tab.press(["n", "n", "2", "3"][dice.below(4)]) }
+  if dice.below(3) == 0 {
+    for control in ["Add a cart", "Undo"] { tab.click(control) }
+  }
+}
+
+test "after any changes to any scene, starting over asks just if the crowd would change" {
+  set_time_limit(5m)
+  place = each(Scene.own, Scene.three_winners, Scene.shared)
+  first = if place == :shared { Scene.spoiler.beach() } else { place.beach() }
+  tab = open_tab("/#beach={link}")
+  tab.set_frame_rate(5)
+  tab.click(place.title)
+  var dice = random.new(Int(place)), asked = 0, unasked = 0
+  for round in 0..6 {
+    fiddle(tab, edit dice, round % 3 != 0)
+    (before, shown) = (saved(tab, place, first), all_that_shows(tab))
+    if before == first { continue }
+    tab.click(restart)
+    expect is_asking(tab) == (before.crowd != first.crowd)
+    if is_asking(tab) {
+      // Enter gives the answer that has the focus.
+      if asked % 3 == 0 { tab.click(decline) } else { tab.press(["escape", "enter"][asked % 2]) }
+      expect not is_asking(tab)
+      expect saved(tab, place, first) == before and all_that_shows(tab) == shown
+      tab.click(restart)
+      tab.click(agree)
+      asked += 1
+    } else {
+      unasked += 1
+    }
+
+    expect saved(tab, place, first) == first and tab.is_disabled("Rewind")
+    expect tab.attribute("Small steps", "aria-pressed") == "true"
+    tab.click("Undo")
+    expect saved(tab, place, first) == before
+    tab.click("Redo")
+  }
+
+  expect asked >= 3 and unasked > 0
+}
+
+test "the question pauses a race, and shortcuts wait for the answer" {
+  set_time_limit(2m)
+  tab = open_scene(:chase)
+  tab.click("Erase")
+  click(tab, 6, 12)
+  tab.click("Play")
+  wait(1s)
+  tab.click(restart)
+  asked_at = count(tab) + [headline(tab)]
+
+  // A click on the words takes the focus off the buttons.
+  if each(false, true) { tab.click(css("dialog h2")) }
+  for key in ["p", "n", "r", "2", "ctrl+z"] { tab.press(key) }
+  wait(2s)
+  tab.click(decline)
+  wait(2s)
+  expect count(tab) + [headline(tab)] == asked_at
+  expect tab.is_visible("Play") and tab.is_enabled("Rewind")
+}
+
+test "a stroke that's under way is thrown away by the question, and paints no more" {
+  set_time_limit(2m)
+  tab = open_scene(:own)
+  click(tab, 5, 5)
+  painted = count(tab)
+  press(tab, 30, 20)
+  tab.press_in(restart, "enter")
+  wait(200ms)
+  tab.pointer_up()
+  tab.press("escape")
+  expect count(tab) == painted
+}
+
+test "a question is withdrawn if a link or another tab brings painting that it wasn't about" {
+  set_time_limit(2m)
+  tab = open_tab("/#beach={link}")
+  tab.set_frame_rate(5)
+  for scene in [Scene.shared, Scene.own] {
+    tab.click(scene.title)
+    tab.click("Paint")
+    click(tab, 3, 3)
+  }
+
+  (other, is_by_link) = (open_tab("/"), each(false, true))
+  tab.click(restart)
+  expect is_asking(tab)
+  if is_by_link {
+    other.click(Scene.shared.title)
+    tab.visit("/#beach={link}")
+  } else {
+    other.click("Paint")
+    click(other, 30, 20)
+  }
+
+  expect not is_asking(tab) and count(tab) == count(other)
+  tab.click(restart)
+  expect is_asking(tab)
 }
