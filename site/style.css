@@ -11,8 +11,6 @@
 
 html, body { background: light-dark(#fffaf0, var(--background)) }
 
-h2 { margin: 0; font-size: 1rem }
-
 /* The frame. The beach is as wide as it can be while all of it fits in the window's height. */
 
 main {
@@ -58,6 +56,7 @@ main {
 
 aside { grid-area: aside; display: grid; gap: 0.9rem }
 aside section { display: grid; gap: 0.4rem }
+aside h2 { margin: 0; font-size: 1rem }
 aside header small { color: var(--muted-foreground) }
 aside header { display: flex; align-items: baseline; justify-content: space-between; gap: 0.5rem }
 
@@ -171,7 +170,7 @@ aside header { display: flex; align-items: baseline; justify-content: space-betw
 
 .help { width: min(54rem, 100% - 2rem); max-width: none }
 .help header { display: flex; align-items: center; justify-content: space-between }
-.help h2 { font-size: 1.25rem }
+.help h2 { margin: 0; font-size: 1.25rem }
 .help h3 { margin: 0 0 0.15rem; font-size: 1rem }
 .help p { margin: 0 }
 .topics { display: grid; grid-template-columns: repeat(auto-fit, minmax(min(20rem, 100%), 1fr)); gap: 1rem 2rem }

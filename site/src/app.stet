@@ -36,6 +36,7 @@ view Page() {
       <Count/>
     </aside>
     if keys.is_help_open { <Help/> }
+    <dialog.ConfirmDialog/>
     <tooltips.Tooltips/>
     <toasts.ToastList/>
   </main>

@@ -1,6 +1,7 @@
 // The scene that's open, its beach and its history. Every edit by hand goes through `change`.
 import storage
 import extra/undo
+import widgets/dialog
 import widgets/toasts
 import ../rules/beach { Beach }
 import ../rules/election { Rule }
@@ -33,6 +34,7 @@ pub fn open_link(text: Str) {
 }
 
 fn show(next: Scene) {
+  ask_to_start_over.stop()
   playback.start_afresh()
   @history.clear()
   (@scene, @beach) = (next, shelf.latest(next))
@@ -46,6 +48,7 @@ live other_tabs = storage.watch("beach.", on.outside_change: catch_up())
 fn catch_up() {
   latest = shelf.latest(@scene)
   if latest == @beach { return }
+  ask_to_start_over.stop()
   hand.cancel()
   playback.forget()
   @history.clear()
@@ -64,6 +67,25 @@ pub fn change(take next: Beach) {
 pub fn set_rule(rule: Rule) { change(Beach { ..@beach, rule }) }
 
 pub fn set_lineup(lineup: Lineup) { change(Beach { ..@beach, lineup }) }
+
+// Undo ends with a change of scene or a reload, so it isn't enough to protect a crowd. A yes is
+// about the beach that was asked about, so whatever brings in another has to stop this.
+pub action ask_to_start_over() {
+  skip if running
+
+  if not @is_crowd_edited { return start_over() }
+  hand.cancel()
+  playback.pause()
+  is_agreed = await dialog.confirm(
+    "Start this scene over?",
+    detail: "Your painting and erasing in this scene will be lost.",
+    accept: "Start over",
+    decline: "Keep my crowd",
+    is_destructive: true,
+  )
+
+  if is_agreed { start_over() }
+}
 
 pub fn start_over() {
   change(@original)

@@ -23,7 +23,7 @@ pub view SceneTabs() {
 pub view Story() {
   <tabs.Panel id="scenes" class="story">
     <p>{editor.scene.story()}</p>
-    <button class="link" disabled={not editor.is_edited} on.click={editor.start_over()}>
+    <button class="link" disabled={not editor.is_edited} on.click={editor.ask_to_start_over()}>
       <Icon name={icons.rotate_ccw}/>"Start this scene over"
     </button>
   </tabs.Panel>
