@@ -60,3 +60,37 @@ test "no cart moves while one is being carried" {
   wait(1s)
   expect count(tab) == carried and tab.is_visible("Play") and tab.is_disabled("Rewind")
 }
+
+fn is_loop_announced(tab: BrowserTab) -> Bool { headline(tab).contains("loop") }
+
+fn open_in_a_loop() -> BrowserTab {
+  tab = open_slowly()
+  for control in ["Scatter or huddle", "Points for rankings"] { tab.click(control) }
+  for _ in 0..20 { tab.click("One move") }
+  expect headline(tab) == "Move 20: the carts are going round a loop of 6 moves."
+  tab
+}
+
+test "a loop that was found under points isn't announced under a single vote" {
+  set_time_limit(2m)
+  tab = open_in_a_loop()
+  tab.click("Single vote")
+  expect not is_loop_announced(tab)
+  tab.click("One move")
+  expect headline(tab) == "Move 21: Orange climbs from 2nd to 1st."
+}
+
+test "a loop stays announced just as long as the beach, the rule and the steps are the same" {
+  set_time_limit(2m)
+  (control, is_elsewhere) =
+    each(("Runoff", false), ("Leaps", false), ("Undo", false), ("Runoff", true))
+  tab = open_in_a_loop()
+  for same in ["Points for rankings", "Small steps", "One move"] { tab.click(same) }
+  expect headline(tab) == "Move 21: the carts are going round a loop of 6 moves."
+  (if is_elsewhere { open_tab("/") } else { tab }).click(control)
+  expect not is_loop_announced(tab)
+
+  // One move can't be a loop, so this would be from positions that should have been forgotten.
+  tab.click("One move")
+  expect not is_loop_announced(tab)
+}
