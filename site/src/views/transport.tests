@@ -1,5 +1,5 @@
 import test_tabs { BrowserTab, css, open_tab, wait }
-import ./driving { count, headline, opening_count, press }
+import ./driving { click, count, headline, opening_count, press }
 
 with test_tabs
 
@@ -93,4 +93,42 @@ test "a loop stays announced just as long as the beach, the rule and the steps a
   // One move can't be a loop, so this would be from positions that should have been forgotten.
   tab.click("One move")
   expect not is_loop_announced(tab)
+}
+
+fn is_leaping(tab: BrowserTab) -> Bool { tab.attribute("Leaps", "aria-pressed") == "true" }
+
+test "after Rewind, the same start is played with leaps again" {
+  set_time_limit(2m)
+  tab = open_slowly()
+  tab.click("Leaps")
+  for _ in 0..2 {
+    tab.click("One move")
+    expect headline(tab) == "Move 1: Blueberry stays 1st, and goes from 80 to 103 votes."
+    tab.click("Rewind")
+    expect is_leaping(tab) and count(tab) == opening_count
+  }
+}
+
+test "leaps last through everything but opening another scene or starting this one over" {
+  set_time_limit(2m)
+  (tab, other) = (open_slowly(), open_tab("/"))
+  tab.click("Leaps")
+  for control in [
+    "Play", "Pause", "Runoff", "Rewind", "Undo", "Redo", "Add a cart", "Send Mint home",
+    "Three winners",
+  ] {
+    tab.click(control)
+    expect is_leaping(tab)
+  }
+
+  for tool in ["Move carts", "Paint", "Erase"] {
+    tab.click(tool)
+    click(tab, 3, 3)
+    expect is_leaping(tab)
+  }
+
+  other.click("Single vote")
+  expect tab.is_checked("Single vote") and is_leaping(tab)
+  tab.click("The spoiler")
+  expect not is_leaping(tab)
 }
