@@ -1,3 +1,5 @@
+import ./code
+import ./scenes { Scene }
 import ./helpers { Near, cart, crowd_from, group, lineup_from, lineup_of, spot }
 
 fn three_villages() -> Beach {
@@ -85,4 +87,62 @@ test "on any beach, a loop is announced as soon as there is one, and then it rep
   :looping(length) = race.pattern else return
   lap = race.moves.last_items(length).list()
   for move in lap { expect race.advance(edit beach, :steps) == move }
+}
+
+test "five leaping carts in a runoff have a loop of 123 moves, which is announced at move 266" {
+  set_time_limit(5m)
+  var beach = Beach { ..Scene.scatter.beach(), rule: :runoff }
+  var race = Race(beach.lineup)
+  for _ in 0..266 {
+    expect race.pattern == :open
+    race.advance(edit beach, :leaps)
+  }
+
+  expect race.move_count == 266 and race.pattern == :looping(123)
+}
+
+// A search of random beaches found this one, with 22 sunbathers and six carts in a runoff.
+const long_way_round = "021q010600gb01gc02eb03fm04ap05fpg55jltidhn124e9qf7hqra4lrg4fg39fi85c2ib5shai2q8qm25qbr2tfdb81e88me8ihv3gpkfogjc5miat53gn"
+
+test "a loop of hundreds of moves is announced the first time that it comes round" {
+  set_time_limit(5m)
+  var beach = code.parse(long_way_round) else panic("that's no beach")
+  var race = Race(beach.lineup)
+  var visited: List<(Lineup, Flavor)> = [(beach.lineup, Flavor.toffee)]
+  while race.pattern == :open {
+    move = race.advance(edit beach, :steps) else break
+    earlier = visited.find((beach.lineup, move.flavor))
+    expect race.pattern == if earlier is some(at) { :looping(visited.size - at) } else { :open }
+    visited.push((beach.lineup, move.flavor))
+  }
+
+  expect race.pattern == :looping(726)
+}
+
+// The positions are made up, so that a loop can have just the length that's wanted.
+test "a loop of up to 1,000 moves is announced at once, and a longer one never is" {
+  set_time_limit(2m)
+  (lead_in, length) = (each(0, 500), each(2, 101, 301, 999, 1000, 1001))
+  lineups = List.filled_by(lead_in + length, i => {
+    lineup_of([cart(:cherry, i % 40, 0), cart(:mint, i / 40, 1)])
+  })
+
+  outcome = Outcome { place: 1, score: 0 }
+  move = Move {
+    flavor: :cherry,
+    from: spot(0, 0),
+    to: spot(1, 0),
+    rule: :single,
+    before: outcome,
+    after: outcome,
+  }
+
+  var race = Race(lineups[0]), at = 0
+  for count in 1..=lead_in + length + 10 {
+    race.remember(lineups[at])
+    at = if at + 1 < lineups.size { at + 1 } else { lead_in }
+    race.record(move, lineups[at])
+    is_due = count >= lead_in + length and length <= 1000
+    expect race.pattern == if is_due { :looping(length) } else { :open }
+  }
 }
