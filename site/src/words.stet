@@ -44,7 +44,7 @@ pub fn ballot(choices: [Cart]) -> Text {
 pub fn round_note(rule: Rule, tally: Tally, standing: Standing, place: Int) -> Text? {
   if rule != :runoff or tally.ballots == 0 { return none }
   if place > 2 { return "out in round one" }
-  "in the final, from {tally.votes[try tally.carts.find(standing.cart)]}"
+  "in the final, from {tally.votes[try tally.carts.find(standing.cart)]} in the first round"
 }
 
 // Points out a cart that most people prefer to each of its rivals.

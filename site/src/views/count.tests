@@ -12,8 +12,8 @@ test "the count follows the rule" {
 
   tab.click("Runoff")
   expect tab.texts(css(".count li")) == [
-    "Cherry 96 votes in the final, from 66",
-    "Blueberry 93 votes in the final, from 80",
+    "Cherry 96 votes in the final, from 66 in the first round",
+    "Blueberry 93 votes in the final, from 80 in the first round",
     "Mint 43 votes out in round one",
   ]
 
