@@ -138,19 +138,9 @@ aside header { display: flex; align-items: baseline; justify-content: space-betw
 .about { display: grid; flex: 1; gap: 0.1rem; line-height: 1.25 }
 .verdict { display: flex; align-items: center; gap: 0.35rem; min-height: 1.25rem; font-size: 0.875rem }
 
-.thumbnail { position: relative; flex: none; width: 7.25rem }
+.thumbnail { flex: none; width: 7.25rem }
 .thumbnail canvas { display: block; width: 100%; border-radius: 8px }
-
-.thumbnail small {
-  position: absolute;
-  inset: auto 3px 3px auto;
-  padding: 0 0.3rem;
-  border-radius: 5px;
-  background: rgb(255 255 255 / 0.85);
-  color: #33261c;
-  font-size: 0.7rem;
-  line-height: 1.35;
-}
+.thumbnail small { display: block; margin-bottom: -0.2rem; font-size: 0.7rem; line-height: 1.35; text-align: center }
 
 /* The count */
 

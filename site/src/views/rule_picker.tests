@@ -1,5 +1,5 @@
 import test_tabs { BrowserTab, TestColor, css, open_tab }
-import ./driving { is_close }
+import ./driving { Device, is_close, open_on }
 
 with test_tabs
 
@@ -19,4 +19,12 @@ test "each rule has its own map for the cart that was picked up last" {
   expect tab.is_visible("Mint's winning spots")
   expect tab.texts(css(".thumbnail")) == ["0 spots", "1 spot", "398 spots"]
   expect is_close(thumbnail_color(tab, 3, 20, 14), 0x6d, 0xda, 0xb4)
+}
+
+test "no label covers any of its small map" {
+  tab = open_on(each(Device.laptop, Device.phone), "/")
+  (maps, labels) =
+    (tab.bounding_boxes(css(".thumbnail canvas")), tab.bounding_boxes(css(".thumbnail small")))
+  expect maps.size == 3 and labels.size == 3
+  expect labels.all(label => maps.all(map => not label.overlaps(map)))
 }
