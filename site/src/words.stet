@@ -1,9 +1,10 @@
 // What the page says about an election.
 import ./rules/crowd
 import ./rules/election { Rule, Standing }
-import ./rules/grid { Point, spot_count, spot_size, squared_distance }
+import ./rules/grid { Point, spot_count }
 import ./rules/lineup { Cart, Flavor, Lineup }
 import ./rules/race { Move, Race }
+import ./rules/report { spots_from }
 import ./rules/strategy { Stride }
 import ./rules/tally { Tally }
 
@@ -95,10 +96,5 @@ fn ordinal(place: Int) -> Text {
 // Whether a race has drawn the carts in to the middle, or driven them out.
 pub fn drift(sunbathers: [Point], start: Lineup, now: Lineup) -> Text {
   middle = crowd.middle(sunbathers) else return ""
-  "The carts average {spots_from(middle, now)} spots from the middle. They started at {spots_from(middle, start)}."
-}
-
-fn spots_from(middle: Point, lineup: Lineup) -> Text {
-  total = lineup.carts.sum(cart => F64(squared_distance(middle, cart.spot.center())).sqrt())
-  (total / F64(lineup.carts.size * spot_size)).to_fixed(1)
+  "The carts average {spots_from(middle, [now])} spots from the middle. They started at {spots_from(middle, [start])}."
 }
