@@ -121,6 +121,8 @@ aside header { display: flex; align-items: baseline; justify-content: space-betw
 
 /* The voting rules */
 
+.choices { display: grid; gap: 0.5rem }
+
 .rule {
   display: flex;
   align-items: center;
@@ -155,6 +157,23 @@ aside header { display: flex; align-items: baseline; justify-content: space-betw
 .bar { height: 6px; overflow: hidden; border-radius: 3px; background: var(--accent) }
 .bar div { height: 100%; border-radius: 3px; transition: width 200ms }
 .one-on-one { margin: 0; color: var(--muted-foreground); font-size: 0.875rem }
+
+/* The comparison */
+
+.comparison { width: min(78rem, 100% - 1rem); max-width: none }
+.comparison header { display: flex; align-items: center; justify-content: space-between }
+.comparison h2 { margin: 0; font-size: 1.25rem }
+.comparison h3 { margin: 0; font-size: 1.05rem }
+.comparison p { margin: 0 }
+.heats { display: grid; grid-template-columns: repeat(3, minmax(0, 1fr)); gap: 1.25rem }
+.heat { display: flex; flex-direction: column; gap: 0.5rem }
+
+/* There's room for a result before it comes, so that the buttons don't move under the pointer. */
+.findings { display: grid; flex: 1; align-content: start; gap: 0.2rem; min-height: 8rem }
+.findings strong { font-size: 1.25rem }
+.findings progress { width: 100% }
+.findings ul { display: flex; flex-wrap: wrap; gap: 0.2rem 0.8rem; margin: 0; padding: 0; list-style: none }
+.wins { display: flex; align-items: center; gap: 0.35rem }
 
 /* The help */
 
@@ -194,6 +213,7 @@ aside header { display: flex; align-items: baseline; justify-content: space-betw
   .transport { order: 1; flex-wrap: wrap; justify-content: center; padding: 0.3rem 0.3rem 0.6rem; background: var(--sand) }
   .caption { order: 2; min-height: 5.5rem; background: var(--card) }
   .pills button { min-height: 2.4rem; padding-inline: 0.55rem; font-size: 0.875rem }
+  .heats { grid-template-columns: minmax(0, 1fr); gap: 1.75rem }
 }
 
 @media (prefers-reduced-motion: reduce) {

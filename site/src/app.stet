@@ -2,10 +2,12 @@
 import widgets/dialog
 import widgets/toasts
 import widgets/tooltips
+import ./state/comparison
 import ./state/editor
 import ./state/keys
 import ./state/playback
 import ./views/caption { Caption }
+import ./views/compare { CompareButton, Comparison }
 import ./views/count { Count }
 import ./views/help { Help }
 import ./views/masthead { Masthead }
@@ -32,9 +34,10 @@ view Page() {
       <Caption/>
     </section>
     <aside>
-      <RulePicker/>
+      <div class="choices"><RulePicker/><CompareButton/></div>
       <Count/>
     </aside>
+    if comparison.is_open { <Comparison/> }
     if keys.is_help_open { <Help/> }
     <dialog.ConfirmDialog/>
     <tooltips.Tooltips/>

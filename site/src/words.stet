@@ -1,12 +1,14 @@
 // What the page says about an election.
+import ./rules/beach { Beach }
 import ./rules/crowd
 import ./rules/election { Rule, Standing }
 import ./rules/grid { Point, spot_count }
 import ./rules/lineup { Cart, Flavor, Lineup }
 import ./rules/race { Move, Race }
-import ./rules/report { spots_from }
+import ./rules/report { Extremes, spots_from }
 import ./rules/strategy { Stride }
 import ./rules/tally { Tally }
+import ./rules/trial { Trial }
 
 pub table rule_title(rule: Rule) -> Str {
   :single => "Single vote"
@@ -97,4 +99,36 @@ fn ordinal(place: Int) -> Text {
 pub fn drift(sunbathers: [Point], start: Lineup, now: Lineup) -> Text {
   middle = crowd.middle(sunbathers) else return ""
   "The carts average {spots_from(middle, [now])} spots from the middle. They started at {spots_from(middle, [start])}."
+}
+
+pub fn starting_line(start: Beach, stride: Stride) -> Text {
+  middle = crowd.middle(start.crowd) else return ""
+  "The carts start {spots_from(middle, [start.lineup])} spots from the middle, and take {stride.label.lower_ascii()}."
+}
+
+pub fn how_it_stopped(race: Race) -> Text {
+  moves = race.move_count.with_noun("move", "moves")
+  match race.pattern {
+    :settled => if race.move_count == 0 { "Settled with no move." } else { "Settled after {moves}." }
+    :looping(length) => "A loop of {length} moves, found at move {race.move_count.with_commas()}."
+    :open => "Still moving after {moves}."
+  }
+}
+
+pub fn changing_winner(trial: Trial) -> Text {
+  which = if trial.race.pattern == :open { "last" } else { "loop's" }
+  "Wins in the {which} {trial.ending().size} positions:"
+}
+
+pub fn extremes(found: Extremes) -> Text {
+  if found.nearest == found.farthest {
+    return "All three rules tie: they leave the carts equally far from the middle."
+  }
+
+  "Nearest the middle: {together(found.nearest)}. Farthest: {together(found.farthest)}."
+}
+
+fn together(rules: [Rule]) -> Text {
+  names = rules.map(rule => "{rule_title(rule)}").join(" and ")
+  if rules.size > 1 { "{names}, tied" } else { names }
 }

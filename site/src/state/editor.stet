@@ -8,6 +8,7 @@ import ../rules/election { Rule }
 import ../rules/lineup { Lineup }
 import ../rules/scenes { Scene }
 import ./carts
+import ./comparison
 import ./hand
 import ./playback
 import ./shelf
@@ -35,6 +36,7 @@ pub fn open_link(text: Str) {
 
 fn show(next: Scene) {
   ask_to_start_over.stop()
+  comparison.close()
   playback.start_afresh()
   @history.clear()
   (@scene, @beach) = (next, shelf.latest(next))
@@ -49,6 +51,7 @@ fn catch_up() {
   latest = shelf.latest(@scene)
   if latest == @beach { return }
   ask_to_start_over.stop()
+  comparison.close()
   hand.cancel()
   playback.forget()
   @history.clear()

@@ -3,6 +3,7 @@ import widgets/shortcuts { Command }
 import ../rules/election { Rule }
 import ../words
 import ./carts
+import ./comparison
 import ./editor
 import ./hand { Tool }
 import ./playback
@@ -11,6 +12,7 @@ pub type Order =
   | play
   | step
   | rewind
+  | compare
   | next_cart
   | tool(Tool)
   | rule(Rule)
@@ -23,6 +25,7 @@ pub const commands: List<Command<Order>> = [
   Command { id: :play, label: "Play or pause", keys: "p" },
   Command { id: :step, label: "One move", keys: "n" },
   Command { id: :rewind, label: "Rewind", keys: "r" },
+  Command { id: :compare, label: "Compare races", keys: "v" },
   Command { id: :next_cart, label: "Pick up the next cart", keys: "c" },
   Command { id: :let_go, label: "Let go, or hide the map", keys: "escape" },
   Command { id: :tool(:move), label: "Move carts", keys: "m" },
@@ -51,6 +54,7 @@ pub fn on_page(event: KeyEvent) {
     :play => playback.toggle()
     :step => playback.step()
     :rewind => playback.rewind()
+    :compare => comparison.open()
     :next_cart => carts.pick_up_next()
     :tool(tool) => hand.set_tool(tool)
     :rule(rule) => editor.set_rule(rule)

@@ -1,0 +1,88 @@
+// The three rules' races, side by side.
+import icons { Icon }
+import widgets/dialog
+import ../rules/report { Extremes, Report }
+import ../rules/trial { most_moves }
+import ../state/comparison { Heat }
+import ../state/playback
+import ../words
+import ./scoop { Scoop }
+
+pub view CompareButton() {
+  <button disabled={not playback.can_play} aria-keyshortcuts="V" on.click={comparison.open()}>
+    <Icon name={icons.columns_3}/>"Compare races"
+  </button>
+}
+
+pub view Comparison() {
+  live distances = comparison.heats.filter_map(heat => {
+    if heat.progress is :done(report) { (heat.start.rule, report.distance) } else { none }
+  })
+
+  <dialog.Dialog
+    class="comparison"
+    aria-labelledby="comparison-title"
+    on.close={comparison.close()}
+  >
+    <header>
+      <h2 id="comparison-title">"One start, three races"</h2>
+      <button class="ghost icon" aria-label="Close" on.click={comparison.close()}>
+        <Icon name={icons.x}/>
+      </button>
+    </header>
+    <div class="stack">
+      <div class="summary">
+        if comparison.heats.first() is some(heat) {
+          <p>{words.starting_line(heat.start, playback.stride)}</p>
+        }
+        <p role="status">
+          if @distances.size == comparison.heats.size {
+            <strong>{words.extremes(Extremes.of(@distances))}</strong>
+          } else {
+            "{@distances.size} of the 3 races worked out…"
+          }
+        </p>
+      </div>
+      <div class="heats">
+        for heat in comparison.heats key heat.start.rule { <Card heat={heat}/> }
+      </div>
+    </div>
+  </dialog.Dialog>
+}
+
+view Card(heat: Heat) {
+  live title = words.rule_title(heat.start.rule)
+
+  <section class="heat" aria-label="{@title}'s race">
+    <h3>{@title}</h3>
+    <div class="findings">
+      match heat.progress {
+        :working(moves) => {
+          <p>
+            "Working out move {(moves + 1).with_commas()}, of {most_moves.with_commas()} at most…"
+          </p>
+          <progress aria-label="Moves worked out" max={most_moves} value={moves}></progress>
+        }
+        :done(report) => <Findings report={report}/>
+        :unreachable => <p>
+          "This race couldn't be worked out. Check your connection, and compare again."
+        </p>
+      }
+    </div>
+  </section>
+}
+
+view Findings(report: Report) {
+  <p><strong>"{report.distance} spots"</strong>" from the middle"</p>
+  <p>{words.how_it_stopped(report.trial.race)}</p>
+  if report.wins is [only] {
+    <p class="wins"><Scoop flavor={only.flavor}/>{words.verdict(only.flavor)}</p>
+  } else {
+    <p>{words.changing_winner(report.trial)}</p>
+    <ul>
+      for wins in report.wins {
+        <li class="wins"><Scoop flavor={wins.flavor}/>"{wins.flavor.label} {wins.positions}"</li>
+      }
+    </ul>
+  }
+}
