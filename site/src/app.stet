@@ -17,8 +17,8 @@ import ./views/stage { Stage }
 import ./views/tools { Tools }
 import ./views/transport { Transport }
 
-// Nothing but a turn can pass a change off as a cart's own move.
-claim never uses editor.follow_race except [playback.take_turn]
+// Nothing but a turn, or a trial that's made of turns, can pass a change off as a cart's own move.
+claim never uses editor.follow_race except [playback.take_turn, playback.take_over]
 
 // Starting over never takes away painting or erasing without a yes.
 claim before editor.start_over() { not editor.is_crowd_edited or dialog.confirm returned true }

@@ -44,12 +44,25 @@ pub fn close() {
   @heats = []
 }
 
+pub fn watch(rule: Rule) {
+  heat = @heats.get(Int(rule)) else return
+  playback.take_over(Trial(heat.start, playback.stride))
+  close()
+  playback.toggle()
+}
+
+pub fn skip_to_end(rule: Rule) {
+  some(:done(report)) = @heats.get(Int(rule))?.progress else return
+  playback.take_over(report.trial)
+  close()
+}
+
 action work_out(rule: Rule) {
   overlap if running
 
   (start, stride) = (@heats[Int(rule)].start, playback.stride)
-  var kept = await worker.keep(() => Trial(start, stride))
-    else return set_progress(rule, :unreachable)
+  var kept =
+    await worker.keep(() => Trial(start, stride)) else return set_progress(rule, :unreachable)
   loop {
     progress = await kept.run((edit trial) => go_on(edit trial))
     set_progress(rule, progress)

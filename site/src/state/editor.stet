@@ -96,9 +96,9 @@ pub fn start_over() {
 }
 
 // A whole race is one step to undo.
-pub fn follow_race(take next: Beach, is_first_move: Bool = false) {
+pub fn follow_race(take next: Beach, is_new_step: Bool = false) {
   before = replace(edit @beach, next)
-  if is_first_move { @history.record(before) }
+  if is_new_step { @history.record(before) }
   save()
 }
 

@@ -1,6 +1,7 @@
 // Letting the carts move by themselves.
 import ../rules/race { Race }
 import ../rules/strategy { Stride }
+import ../rules/trial { Trial }
 import ./carts
 import ./editor
 import ./hand
@@ -11,6 +12,7 @@ const glide_milliseconds = 260.0
 pub var is_playing = false
 pub var stride = Stride.steps
 pub var race: Race? = none
+var has_undo_step = false
 
 // How far the picture has got with showing the latest move, from 0 to 1.
 pub var progress = 1.0
@@ -51,6 +53,17 @@ pub fn rewind() {
   forget()
 }
 
+// Puts a trial's race on the beach, paused where it has got to. That's a step to undo even if the
+// beach looks the same, so that Undo can't take back something earlier instead.
+pub fn take_over(trial: Trial) {
+  claim before editor.follow_race(next) { next == trial.beach }
+
+  forget()
+  clear_the_sand()
+  editor.follow_race(trial.beach, is_new_step: true)
+  (@race, @has_undo_step) = (trial.race, true)
+}
+
 pub fn set_stride(next: Stride) {
   if next != @stride { reopen() }
   @stride = next
@@ -64,7 +77,7 @@ pub fn reopen() {
 pub fn forget() {
   pause()
   animate.stop()
-  (@race, @progress) = (none, 1.0)
+  (@race, @has_undo_step, @progress) = (none, false, 1.0)
 }
 
 // The scenes' stories are told for small steps.
@@ -103,7 +116,8 @@ fn take_turn() -> ignorable Bool {
   var beach = editor.beach, current = @race.take() else Race(editor.beach.lineup)
   has_moved = current.advance(edit beach, @stride) is not none
   if has_moved {
-    editor.follow_race(beach, is_first_move: current.move_count == 1)
+    editor.follow_race(beach, is_new_step: not @has_undo_step)
+    @has_undo_step = true
     animate()
   }
 

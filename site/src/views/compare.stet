@@ -51,10 +51,8 @@ pub view Comparison() {
 }
 
 view Card(heat: Heat) {
-  live title = words.rule_title(heat.start.rule)
-
-  <section class="heat" aria-label="{@title}'s race">
-    <h3>{@title}</h3>
+  <section class="heat" role="group" aria-labelledby="heat-{heat.start.rule.name}">
+    <h3 id="heat-{heat.start.rule.name}">{words.rule_title(heat.start.rule)}</h3>
     <div class="findings">
       match heat.progress {
         :working(moves) => {
@@ -68,6 +66,12 @@ view Card(heat: Heat) {
           "This race couldn't be worked out. Check your connection, and compare again."
         </p>
       }
+    </div>
+    <div class="row">
+      <button on.click={comparison.watch(heat.start.rule)}><Icon name={icons.play}/>"Watch"</button>
+      <button disabled={heat.progress is not :done(_)} on.click={comparison.skip_to_end(heat.start.rule)}>
+        <Icon name={icons.skip_forward}/>"Skip to the end"
+      </button>
     </div>
   </section>
 }

@@ -21,6 +21,10 @@ pub fn in_heat(rule: Rule, selector: Str) -> Text {
   css(".heat:nth-of-type({Int(rule) + 1}) {selector}")
 }
 
+pub fn click_watch(tab: BrowserTab, rule: Rule) { tab.click(in_heat(rule, "button:first-child")) }
+
+pub fn click_skip(tab: BrowserTab, rule: Rule) { tab.click(in_heat(rule, "button:last-child")) }
+
 pub fn summary(tab: BrowserTab) -> List<Text> { tab.texts(css(".summary p")) }
 
 // What each race came to, with its lines run together.
