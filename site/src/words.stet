@@ -109,7 +109,11 @@ pub fn starting_line(start: Beach, stride: Stride) -> Text {
 pub fn how_it_stopped(race: Race) -> Text {
   moves = race.move_count.with_noun("move", "moves")
   match race.pattern {
-    :settled => if race.move_count == 0 { "Settled with no move." } else { "Settled after {moves}." }
+    :settled => if race.move_count == 0 {
+      "Settled with no move."
+    } else {
+      "Settled after {moves}."
+    }
     :looping(length) => "A loop of {length} moves, found at move {race.move_count.with_commas()}."
     :open => "Still moving after {moves}."
   }

@@ -63,11 +63,7 @@ fn icebox(pen: CanvasRenderingContext2D, flavor: Flavor) {
     disc(pen, side * 10.0, 12.0, 2.0, "#ffffff")
   }
 
-  // The initial tells carts apart for anyone who can't tell their colors apart.
-  pen.font = "bold 15px system-ui, sans-serif"
-  pen.text_align = :center
-  pen.fill_style = "#ffffff"
-  pen.fill_text(flavor.label.first_bytes(1), -6, 6)
+  initial(pen, flavor, -6.0, 15)
   cone(pen, 7.5, -2.5)
 }
 
@@ -109,4 +105,33 @@ pub fn crown(pen: CanvasRenderingContext2D) {
   pen.stroke_style = ink
   pen.line_width = 1.5
   pen.stroke()
+}
+
+// A cart that has a tag is just this, on its spot. Pins on neighboring spots never overlap.
+pub fn pin(pen: CanvasRenderingContext2D, flavor: Flavor, x: F64, y: F64, scale: F64) {
+  radius = min(9.0 * scale, 12.0)
+  disc(pen, x, y, radius, "#ffffff")
+  disc(pen, x, y, radius - 2.0, flavor.color)
+}
+
+// The tag is centered on the pen's origin.
+pub fn tag(pen: CanvasRenderingContext2D, flavor: Flavor, is_winner: Bool) {
+  disc(pen, 0.0, 0.0, 13.0, flavor.color)
+  pen.stroke_style = ink
+  pen.line_width = 1.5
+  pen.line_join = :round
+  pen.stroke()
+  initial(pen, flavor, 0.0, 17)
+  if is_winner {
+    pen.translate(0, 21)
+    crown(pen)
+  }
+}
+
+// The initial tells carts apart for anyone who can't tell their colors apart.
+fn initial(pen: CanvasRenderingContext2D, flavor: Flavor, x: F64, size: Int) {
+  pen.font = "bold {size}px system-ui, sans-serif"
+  pen.text_align = :center
+  pen.fill_style = "#ffffff"
+  pen.fill_text(flavor.label.first_bytes(1), x, 6)
 }

@@ -4,6 +4,7 @@ import math { tau }
 import ../rules/crowd { brush_radius }
 import ../rules/lineup { Cart }
 import ../rules/grid { Point, Spot, spot_size, squared_distance }
+import ./huddle { Tag }
 import ./scenery { disc, ink }
 
 // Frames the spot where the cart that's being carried would come down.
@@ -13,17 +14,34 @@ pub fn landing(pen: CanvasRenderingContext2D, spot: Spot) {
   haloed_stroke(pen, ink, 2.5)
 }
 
-// The word is left out if a cart would cover part of it.
-pub fn middle(pen: CanvasRenderingContext2D, at: Point, carts: [Cart]) {
+pub fn cross(pen: CanvasRenderingContext2D, at: Point, scale: F64) {
+  pen.save()
+  pen.translate(at.x, at.y)
+  pen.scale(scale, scale)
   pen.begin_path()
   for slope in [-6, 6] {
-    pen.move_to(at.x - 6, at.y - slope)
-    pen.line_to(at.x + 6, at.y + slope)
+    pen.move_to(-6, -slope)
+    pen.line_to(6, slope)
   }
 
   haloed_stroke(pen, ink, 2.5)
-  is_clear = carts.all(cart => squared_distance(cart.spot.center(), at) > 64 * 64)
-  if is_clear { label(pen, "middle", at.x, at.y + 22) }
+  pen.restore()
+}
+
+// The word is left out if a cart or a tag would cover part of it.
+pub fn name_the_middle(pen: CanvasRenderingContext2D, at: Point, figures: [Point], scale: F64) {
+  is_clear = figures.all(figure => squared_distance(figure, at) > 64 * 64)
+  if is_clear {
+    label(pen, "middle", at.x, at.y + 13 + (9.0 * scale).to_int_clamped())
+  }
+}
+
+// The line from a pin to its tag.
+pub fn leader(pen: CanvasRenderingContext2D, x: F64, y: F64, tag: Tag, scale: F64) {
+  pen.begin_path()
+  pen.move_to(x, y)
+  pen.line_to(x + tag.offset().0, y + tag.offset().1)
+  haloed_stroke(pen, ink, 1.2 * scale)
 }
 
 pub fn brush(pen: CanvasRenderingContext2D, at: Point) {

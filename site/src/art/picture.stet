@@ -8,6 +8,7 @@ import ../rules/forecast { Forecast }
 import ../rules/grid { Point }
 import ../rules/lineup { Cart, Lineup }
 import ./figures
+import ./huddle { Tag }
 import ./map
 import ./marks
 import ./scenery
@@ -43,15 +44,22 @@ fn sharp_pen(canvas: HTMLCanvasElement, width: F64, height: F64) -> CanvasRender
 pub fn Picture.draw(self, canvas: HTMLCanvasElement) {
   pen = sharp_pen(canvas, scenery.width, scenery.height) else return
   scale = scenery.cart_scale(F64(canvas.client_width))
+  middle = crowd.middle(@beach.crowd)
+  tags = huddle.tags(@beach, scale, lifted: if @is_carrying { @forecast?.flavor } else { none })
   pen.translate(scenery.left, scenery.top)
   scenery.draw(pen)
   if @forecast is some(forecast) { map.draw(pen, forecast, @beach.rule) }
   @draw_crowd(pen)
-  @draw_clearings(pen, scale)
+  @draw_clearings(pen, tags, scale)
   @trails.draw(pen)
-  if crowd.middle(@beach.crowd) is some(middle) { marks.middle(pen, middle, @beach.lineup.carts) }
+  if middle is some(at) {
+    places = @beach.lineup.carts.map(cart => cart.spot.center()) + tags.map(tag => tag.at)
+    marks.name_the_middle(pen, at, places, scale)
+  }
+
   if @voter is some(voter) { @draw_ballot(pen, voter) }
-  @draw_carts(pen, scale)
+  @draw_carts(pen, tags, scale)
+  if middle is some(at) { marks.cross(pen, at, scale) }
   if @brush is some(at) { marks.brush(pen, at) }
 }
 
@@ -72,34 +80,53 @@ fn Picture.draw_ballot(self, pen: CanvasRenderingContext2D, voter: Point) {
 }
 
 // These go under the trails and all the carts, so that carts in a huddle don't wash each other out.
-fn Picture.draw_clearings(self, pen: CanvasRenderingContext2D, scale: F64) {
+fn Picture.draw_clearings(self, pen: CanvasRenderingContext2D, tags: [Tag], scale: F64) {
   for cart in @beach.lineup.carts {
     if @is_lifted(cart) { marks.landing(pen, cart.spot) }
     if @is_carrying { continue }
+    tag = tags.first_where(tag => tag.cart == cart)
     pen.save()
-    @move_pen_to(pen, cart, scale)
+    @move_pen_to(pen, cart, tag, scale)
+    if tag is not none { pen.scale(0.7, 0.7) }
     figures.clearing(pen, @is_chosen(cart))
     pen.restore()
   }
 }
 
-fn Picture.draw_carts(self, pen: CanvasRenderingContext2D, scale: F64) {
+fn Picture.draw_carts(self, pen: CanvasRenderingContext2D, tags: [Tag], scale: F64) {
+  for tag in tags {
+    (x, y) = @trails.place_of(tag.cart)
+    marks.leader(pen, x, y, tag, scale)
+  }
+
   winner = @beach.winner()
   for cart in @beach.lineup.carts.sorted_by(cart => (@is_chosen(cart), cart.spot.row)) {
+    tag = tags.first_where(tag => tag.cart == cart)
     pen.save()
-    @move_pen_to(pen, cart, scale)
+    @move_pen_to(pen, cart, tag, scale)
 
     // The best spots are often right beside a rival, so rivals fade while a cart is carried.
     if @is_lifted(cart) { pen.translate(0, -lift) } else if @is_carrying { pen.global_alpha = 0.5 }
-    figures.cart(pen, cart.flavor)
-    if winner == cart.flavor { figures.crown(pen) }
+    if tag is none {
+      figures.cart(pen, cart.flavor)
+      if winner == cart.flavor { figures.crown(pen) }
+    } else {
+      figures.tag(pen, cart.flavor, winner == cart.flavor)
+    }
+
     pen.restore()
+  }
+
+  for tag in tags {
+    (x, y) = @trails.place_of(tag.cart)
+    figures.pin(pen, tag.cart.flavor, x, y, scale)
   }
 }
 
-fn Picture.move_pen_to(self, pen: CanvasRenderingContext2D, cart: Cart, scale: F64) {
+fn Picture.move_pen_to(self, pen: CanvasRenderingContext2D, cart: Cart, tag: Tag?, scale: F64) {
   (x, y) = @trails.place_of(cart)
-  pen.translate(x, y)
+  (across, down) = tag?.offset() else (0.0, 0.0)
+  pen.translate(x + across, y + down)
   pen.scale(scale, scale)
 }
 

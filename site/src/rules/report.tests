@@ -1,6 +1,5 @@
 import ./by_hand { hand_count }
 import ./helpers { cart, lineup_of, scattered_beach, spot }
-import ./race { Pattern }
 import ./scenes { Scene }
 import ./strategy { Stride }
 

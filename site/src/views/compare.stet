@@ -69,7 +69,10 @@ view Card(heat: Heat) {
     </div>
     <div class="row">
       <button on.click={comparison.watch(heat.start.rule)}><Icon name={icons.play}/>"Watch"</button>
-      <button disabled={heat.progress is not :done(_)} on.click={comparison.skip_to_end(heat.start.rule)}>
+      <button
+        disabled={heat.progress is not :done(_)}
+        on.click={comparison.skip_to_end(heat.start.rule)}
+      >
         <Icon name={icons.skip_forward}/>"Skip to the end"
       </button>
     </div>

@@ -1,0 +1,115 @@
+// Carts in a huddle would hide each other, so each of those is drawn as a pin on its spot, with a
+// line to a lettered tag. This works out which carts get tags, and where there's room for them.
+import ../rules/beach { Beach }
+import ../rules/crowd
+import ../rules/grid { Point, all_spots }
+import ../rules/lineup { Cart, Flavor }
+import ./scenery
+
+pub data Tag { cart: Cart, at: Point }
+
+// A tag keeps this distance from its pin, even while its cart glides.
+pub fn Tag.offset(self) -> (F64, F64) {
+  (F64(@at.x - @cart.spot.center().x), F64(@at.y - @cart.spot.center().y))
+}
+
+data Area { left: F64, top: F64, right: F64, bottom: F64 }
+
+// What each figure takes up around its origin, at its usual size. Any tag has room for the crown.
+const cart_area = Area { left: -24.0, top: -35.0, right: 24.0, bottom: 17.0 }
+const letter_area = Area { left: -14.0, top: -8.0, right: 2.0, bottom: 8.0 }
+const crown_area = Area { left: -11.0, top: -49.0, right: 11.0, bottom: -32.0 }
+const mark_area = Area { left: -9.0, top: -9.0, right: 9.0, bottom: 9.0 }
+const tag_area = Area { left: -14.0, top: -28.0, right: 14.0, bottom: 14.0 }
+
+// How far a tag would like to be from its pin.
+const leash = 46.0
+
+fn Area.at(self, origin: Point, scale: F64) -> Area {
+  (x, y) = (F64(origin.x), F64(origin.y))
+  Area {
+    left: x + @left * scale,
+    top: y + @top * scale,
+    right: x + @right * scale,
+    bottom: y + @bottom * scale,
+  }
+}
+
+fn Area.meets(self, others: [Area]) -> Bool {
+  others.any(it => @left < it.right and it.left < @right and @top < it.bottom and it.top < @bottom)
+}
+
+fn Area.is_in_picture(self) -> Bool {
+  @left >= -scenery.left
+    and @top >= -scenery.top
+    and @right <= scenery.width - scenery.left
+    and @bottom <= scenery.height - scenery.top
+}
+
+// A whole cart as it would be drawn: all that it covers, and the parts that have to be seen.
+data Figure { cart: Cart, covered: List<Area>, telling: List<Area> }
+
+fn Figure.of(cart: Cart, winner: Flavor?, scale: F64) -> Figure {
+  origin = cart.spot.center()
+  crown: List<Area> = if winner == cart.flavor { [crown_area.at(origin, scale)] } else { [] }
+  Figure {
+    cart,
+    covered: crown + [cart_area.at(origin, scale)],
+    telling: crown + [letter_area.at(origin, scale)],
+  }
+}
+
+fn Figure.is_hidden_by(self, areas: [Area]) -> Bool { @telling.any(area => area.meets(areas)) }
+
+fn Figure.clashes_with(self, other: Figure) -> Bool {
+  @cart != other.cart and (@is_hidden_by(other.covered) or other.is_hidden_by(@covered))
+}
+
+// The cross is drawn over the carts, so it can hide a letter too. A cart that's lifted is left out,
+// so that the tags don't dodge it as it's carried about.
+pub fn tags(beach: Beach, scale: F64, lifted: Flavor? = none) -> List<Tag> {
+  (winner, middle) = (beach.winner(), crowd.middle(beach.crowd))
+  figures = beach.lineup.carts
+    .filter(cart => lifted != cart.flavor)
+    .map(cart => Figure.of(cart, winner, scale))
+  cross: List<Area> = if middle is some(at) { [mark_area.at(at, scale)] } else { [] }
+  var huddled = List<Cart>(), taken = List<Area>()
+  for figure in figures {
+    if figure.is_hidden_by(cross) or figures.any(other => figure.clashes_with(other)) {
+      huddled.push(figure.cart)
+    } else {
+      taken.extend(figure.covered)
+    }
+  }
+
+  place(huddled, middle, taken, scale)
+}
+
+// Each tag takes the free spot that's nearest to where it would like to be.
+fn place(carts: [Cart], middle: Point?, take taken: List<Area>, scale: F64) -> List<Tag> {
+  var marks = carts.map(cart => cart.spot.center()), placed = List<Tag>()
+  if middle is some(at) { marks.push(at) }
+  taken.extend(marks.map(at => mark_area.at(at, scale)))
+  for cart in carts {
+    (x, y) = away_from(marks, cart.spot.center(), leash * scale)
+    free = all_spots.map(spot => spot.center()).filter(at => {
+      area = tag_area.at(at, scale)
+      area.is_in_picture() and not area.meets(taken)
+    })
+
+    at = free.min_by(at => (F64(at.x) - x).hypot(F64(at.y) - y).to_int_clamped())
+      else panic("six carts can't fill the sand")
+    taken.push(tag_area.at(at, scale))
+    placed.push(Tag { cart, at })
+  }
+
+  placed
+}
+
+// The place that's this far out from a pin, on the side away from its neighbors, or else above it.
+fn away_from(marks: [Point], pin: Point, distance: F64) -> (F64, F64) {
+  near = marks.filter(at => F64(at.x - pin.x).hypot(F64(at.y - pin.y)) <= 2.0 * distance)
+  (across, down) = (F64(near.sum(at => pin.x - at.x)), F64(near.sum(at => pin.y - at.y)) - 0.5)
+  stretch = distance / across.hypot(down)
+  (F64(pin.x) + across * stretch, F64(pin.y) + down * stretch)
+}
