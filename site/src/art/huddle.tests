@@ -1,9 +1,9 @@
 import test_tabs { BrowserTab, TestColor }
 import ../rules/election { Rule }
-import ../rules/helpers { Near, cart, group, lineup_from, lineup_of }
+import ../rules/helpers { Near, cart, group, lineup_from, lineup_of, spot }
 import ../rules/scenes { Scene }
 import ../rules/trial { Trial }
-import ../views/driving { Device, color, is_close, open_beach }
+import ../views/driving { Device, color, drag, headline, is_close, open_beach, saved_beach }
 
 // Whether a point is under a whole cart, by the sizes that it's drawn at.
 fn is_under_cart(x: F64, y: F64, origin: Point, is_winner: Bool, scale: F64) -> Bool {
@@ -104,4 +104,22 @@ test "after the race for points, every letter, the crown and the cross can be se
 
   middle = crowd.middle(beach.crowd) else panic("there's nobody")
   expect is_close(color_beside(tab, middle, 0.0, 0.0), 0x33, 0x26, 0x1c)
+}
+
+fn in_spots(at: Point) -> (F64, F64) { (F64(at.x) / 24.0 - 0.5, F64(at.y) / 24.0 - 0.5) }
+
+test "a press on a tag or a pin picks up that cart, and a drag from a tag carries it"
+    with test_tabs {
+  set_time_limit(2m)
+  (device, scale) = each((Device.laptop, 1.0), (Device.phone, 1.6))
+  beach = huddle_for_points()
+  (tab, found) = (open_beach(beach, device), tags(beach, scale))
+  for (at, flavor) in found.map(it => (it.at, it.cart.flavor))
+      + found.map(it => (it.cart.spot.center(), it.cart.flavor)) {
+    drag(tab, device, [in_spots(at)])
+    expect headline(tab).starts_with(flavor.label) and saved_beach(tab) == beach
+  }
+
+  drag(tab, device, [in_spots(found[1].at), (3.0, 4.0)])
+  expect saved_beach(tab) == beach.dropped(:cherry, spot(3, 4))
 }

@@ -1,6 +1,7 @@
 // What the pointer is doing on the sand. A gesture works on a draft of the beach, which is kept
 // when the pointer lifts, and thrown away if anything interrupts it.
 import random
+import ../art/huddle
 import ../rules/beach { Beach }
 import ../rules/crowd
 import ../rules/drag { Aim, Drag }
@@ -32,6 +33,7 @@ data Gesture { pointer: Int, work: Work }
 
 pub var tool = Tool.move
 pub var position: Point? = none
+var hover_scale = 1.0
 var gesture: Gesture? = none
 var rng = random.new(Random.below(1_000_000))
 
@@ -44,7 +46,10 @@ pub live shown = match @gesture?.work {
 
 pub live is_busy = @gesture is not none
 pub live is_carrying = @tool == :move and @is_busy
-pub live is_over_cart = @tool == :move and @position is some(at) and cart_near(at, 1.0) is not none
+
+pub live is_over_cart =
+  @tool == :move and @position is some(at) and cart_near(at, @hover_scale) is not none
+
 pub live brush = if @tool is :paint | :erase { @position } else { none }
 
 // The sunbather whose ballot is shown.
@@ -87,10 +92,10 @@ pub fn press(pointer: Int, at: Aim, cart_scale: F64 = 1.0) {
   }
 }
 
-pub fn move(pointer: Int, to: Aim) {
+pub fn move(pointer: Int, to: Aim, cart_scale: F64 = 1.0) {
   if @gesture is some(gesture) and gesture.pointer != pointer { return }
   from = @position else to.point
-  @position = to.point
+  (@position, @hover_scale) = (to.point, cart_scale)
   if @tool == :move { return carry(to) }
   for at in crowd.dabs_between(from, to.point) { stroke(at) }
 }
@@ -172,6 +177,8 @@ fn carry(to: Aim) {
 }
 
 fn cart_near(at: Point, cart_scale: F64) -> Flavor? {
+  if huddle.tag_at(editor.beach, cart_scale, at) is some(flavor) { return flavor }
+
   // A cart's parasol makes its picture reach farther above its spot than below it.
   aim = Point { x: at.x, y: min(at.y + 8, grid.height - 1) }
   in_reach = editor.beach.lineup.carts.filter(cart => {

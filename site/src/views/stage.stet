@@ -42,7 +42,7 @@ pub view Stage() {
         hand.press(event.id, aim_of(event), cart_scale: cart_scale(event.width))
       }
     }
-    on.pointermove={hand.move(event.id, aim_of(event))}
+    on.pointermove={hand.move(event.id, aim_of(event), cart_scale: cart_scale(event.width))}
     on.pointerup={hand.lift(event.id)}
     on.pointercancel={hand.lose(event.id)}
     on.pointerleave={if not event.touch or hand.tool != :ask { hand.leave() }}
