@@ -25,6 +25,9 @@ const tag_area = Area { left: -14.0, top: -28.0, right: 14.0, bottom: 14.0 }
 // How far a tag would like to be from its pin.
 const leash = 46.0
 
+// A cart with no rival this near is in no huddle.
+const company = 96.0
+
 fn Area.at(self, origin: Point, scale: F64) -> Area {
   (x, y) = (F64(origin.x), F64(origin.y))
   Area {
@@ -65,8 +68,12 @@ fn Figure.clashes_with(self, other: Figure) -> Bool {
   @cart != other.cart and (@is_hidden_by(other.covered) or other.is_hidden_by(@covered))
 }
 
-// The cross is drawn over the carts, so it can hide a letter too. A cart that's lifted is left out,
-// so that the tags don't dodge it as it's carried about.
+fn Figure.is_near(self, other: Figure, scale: F64) -> Bool {
+  @cart != other.cart and distance(@cart.spot.center(), other.cart.spot.center()) <= company * scale
+}
+
+// In a huddle the cross is drawn over the carts, so it can hide a letter too. A cart that's lifted
+// is left out, so that the tags don't dodge it as it's carried about.
 pub fn tags(beach: Beach, scale: F64, lifted: Flavor? = none) -> List<Tag> {
   (winner, middle) = (beach.winner(), crowd.middle(beach.crowd))
   figures = beach.lineup.carts
@@ -75,7 +82,8 @@ pub fn tags(beach: Beach, scale: F64, lifted: Flavor? = none) -> List<Tag> {
   cross: List<Area> = if middle is some(at) { [mark_area.at(at, scale)] } else { [] }
   var huddled = List<Cart>(), taken = List<Area>()
   for figure in figures {
-    if figure.is_hidden_by(cross) or figures.any(other => figure.clashes_with(other)) {
+    is_crossed = figure.is_hidden_by(cross) and figures.any(other => figure.is_near(other, scale))
+    if is_crossed or figures.any(other => figure.clashes_with(other)) {
       huddled.push(figure.cart)
     } else {
       taken.extend(figure.covered)
@@ -83,6 +91,15 @@ pub fn tags(beach: Beach, scale: F64, lifted: Flavor? = none) -> List<Tag> {
   }
 
   place(huddled, middle, taken, scale)
+}
+
+// The cross goes on top, unless it would hide the letter or the crown of a cart that stands alone.
+pub fn is_cross_on_top(beach: Beach, middle: Point, tagged: [Tag], scale: F64) -> Bool {
+  winner = beach.winner()
+  beach.lineup.carts.all(cart => {
+    tagged.any(tag => tag.cart == cart)
+      or not Figure.of(cart, winner, scale).is_hidden_by([mark_area.at(middle, scale)])
+  })
 }
 
 // The cart whose tag is at this point, if there is one.
@@ -114,9 +131,11 @@ fn place(carts: [Cart], middle: Point?, take taken: List<Area>, scale: F64) -> L
 }
 
 // The place that's this far out from a pin, on the side away from its neighbors, or else above it.
-fn away_from(marks: [Point], pin: Point, distance: F64) -> (F64, F64) {
-  near = marks.filter(at => F64(at.x - pin.x).hypot(F64(at.y - pin.y)) <= 2.0 * distance)
+fn away_from(marks: [Point], pin: Point, length: F64) -> (F64, F64) {
+  near = marks.filter(at => distance(at, pin) <= 2.0 * length)
   (across, down) = (F64(near.sum(at => pin.x - at.x)), F64(near.sum(at => pin.y - at.y)) - 0.5)
-  stretch = distance / across.hypot(down)
+  stretch = length / across.hypot(down)
   (F64(pin.x) + across * stretch, F64(pin.y) + down * stretch)
 }
+
+fn distance(a: Point, b: Point) -> F64 { F64(a.x - b.x).hypot(F64(a.y - b.y)) }

@@ -29,7 +29,7 @@ fn telling_points(origin: Point, is_tag: Bool, is_winner: Bool, scale: F64) -> L
   }))
 }
 
-test "in any huddle, even in a corner, nothing covers a letter or the crown" (
+test "in any huddle, even in a corner, nothing covers a letter, the crown or the cross" (
   places: [(Flavor, Near, Near)],
   middle: (Near, Near),
   is_right: Bool,
@@ -44,11 +44,19 @@ test "in any huddle, even in a corner, nothing covers a letter or the crown" (
   )
   beach = Beach { crowd: group(1, left + middle.0, top + middle.1), lineup, rule: :single }
   (found, cross) = (tags(beach, scale), beach.crowd[0])
+  is_on_top = is_cross_on_top(beach, cross, found, scale)
+  is_huddled = lineup.carts.all(
+    it => lineup.carts.count(other => {
+      (it.spot.column - other.spot.column).pow(2) + (it.spot.row - other.spot.row).pow(2) <= 16
+    }) > 1
+  )
+
+  expect is_on_top or not is_huddled
   for shown in lineup.carts {
     tag = found.first_where(it => it.cart == shown)
     origin = tag?.at else shown.spot.center()
     for (x, y) in telling_points(origin, tag is not none, beach.winner() == shown.flavor, scale) {
-      expect not is_under_disc(x, y, cross, 8.0 * scale)
+      expect not (is_on_top and is_under_disc(x, y, cross, 8.0 * scale))
       if tag is not none { expect -18.0 <= x <= 978.0 and -58.0 <= y <= 614.0 }
       for other in lineup.carts {
         if found.first_where(it => it.cart == other) is some(its) {
@@ -64,6 +72,12 @@ test "in any huddle, even in a corner, nothing covers a letter or the crown" (
 
 test "no scene begins with a tag, on a laptop or a phone" {
   expect Scene.all.all(scene => tags(scene.beach(), each(1.0, 1.6)).is_empty())
+}
+
+test "a cart that stands alone on the cross is drawn whole, and over it" {
+  lineup = lineup_of([cart(:cherry, 10, 10), cart(:mint, 15, 10)])
+  beach = Beach { crowd: group(1, 10, 10), lineup, rule: :single }
+  expect tags(beach, 1.0).is_empty() and not is_cross_on_top(beach, beach.crowd[0], [], 1.0)
 }
 
 fn huddle_for_points() -> Beach {

@@ -55,11 +55,15 @@ pub fn Picture.draw(self, canvas: HTMLCanvasElement) {
   if middle is some(at) {
     places = @beach.lineup.carts.map(cart => cart.spot.center()) + tags.map(tag => tag.at)
     marks.name_the_middle(pen, at, places, scale)
+    marks.cross(pen, at, scale)
   }
 
   if @voter is some(voter) { @draw_ballot(pen, voter) }
   @draw_carts(pen, tags, scale)
-  if middle is some(at) { marks.cross(pen, at, scale) }
+  if middle is some(at) and huddle.is_cross_on_top(@beach, at, tags, scale) {
+    marks.cross(pen, at, scale)
+  }
+
   if @brush is some(at) { marks.brush(pen, at) }
 }
 
