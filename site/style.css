@@ -153,7 +153,7 @@ aside header { display: flex; align-items: baseline; justify-content: space-betw
 .name { display: flex; justify-content: start; align-items: center; gap: 0.4rem; padding: 0.35rem 0.45rem; border-radius: 8px }
 .name:hover { background: var(--accent) }
 .name[aria-pressed="true"] { background: var(--card); box-shadow: 0 0 0 1px var(--input) }
-.score { font-size: 0.875rem; font-variant-numeric: tabular-nums }
+.score { display: block; padding-block: 0.15rem; font-size: 0.875rem; line-height: 1.2; font-variant-numeric: tabular-nums }
 .bar { height: 6px; overflow: hidden; border-radius: 3px; background: var(--accent) }
 .bar div { height: 100%; border-radius: 3px; transition: width 200ms }
 .one-on-one { margin: 0; color: var(--muted-foreground); font-size: 0.875rem }
@@ -167,6 +167,8 @@ aside header { display: flex; align-items: baseline; justify-content: space-betw
 .comparison p { margin: 0 }
 .heats { display: grid; grid-template-columns: repeat(3, minmax(0, 1fr)); gap: 1.25rem }
 .heat { display: flex; flex-direction: column; gap: 0.5rem }
+.heat canvas { width: 100%; aspect-ratio: 996 / 672; border-radius: 10px; background: var(--sand) }
+.legend { color: var(--muted-foreground); font-size: 0.85rem }
 
 /* There's room for a result before it comes, so that the buttons don't move under the pointer. */
 .findings { display: grid; flex: 1; align-content: start; gap: 0.2rem; min-height: 8rem }

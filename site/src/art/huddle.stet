@@ -93,6 +93,10 @@ pub fn tags(beach: Beach, scale: F64, lifted: Flavor? = none) -> List<Tag> {
   place(huddled, middle, taken, scale)
 }
 
+pub fn tag_all(beach: Beach, scale: F64) -> List<Tag> {
+  place(beach.lineup.carts, crowd.middle(beach.crowd), [], scale)
+}
+
 // The cross goes on top, unless it would hide the letter or the crown of a cart that stands alone.
 pub fn is_cross_on_top(beach: Beach, middle: Point, tagged: [Tag], scale: F64) -> Bool {
   winner = beach.winner()

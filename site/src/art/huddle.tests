@@ -1,5 +1,4 @@
 import test_tabs { BrowserTab, TestColor }
-import ../rules/election { Rule }
 import ../rules/helpers { Near, cart, group, lineup_from, lineup_of, spot }
 import ../rules/scenes { Scene }
 import ../rules/trial { Trial }

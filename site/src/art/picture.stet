@@ -28,7 +28,7 @@ pub data Picture {
 }
 
 // Gives a canvas one pixel for each of the screen's, and a pen for which it's `width` units across.
-fn sharp_pen(canvas: HTMLCanvasElement, width: F64, height: F64) -> CanvasRenderingContext2D? {
+pub fn sharp_pen(canvas: HTMLCanvasElement, width: F64, height: F64) -> CanvasRenderingContext2D? {
   scale = F64(canvas.client_width) * window.device_pixel_ratio / width
   across = (width * scale).round().to_int_clamped(1, 8000)
   if canvas.width != across {

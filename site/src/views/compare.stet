@@ -1,8 +1,10 @@
 // The three rules' races, side by side.
+import browser
 import icons { Icon }
 import widgets/dialog
+import ../art/sketch
 import ../rules/report { Extremes, Report }
-import ../rules/trial { most_moves }
+import ../rules/trial { Trial, most_moves }
 import ../state/comparison { Heat }
 import ../state/playback
 import ../words
@@ -46,6 +48,9 @@ pub view Comparison() {
       <div class="heats">
         for heat in comparison.heats key heat.start.rule { <Card heat={heat}/> }
       </div>
+      <p class="legend">
+        "Thin lines are the way there, and bold ones are the ending: one round of a loop, or the last 100 moves. Each letter points to where its cart stopped, and the crown is on the winner there. The cross is the middle. Distances are averaged over the ending."
+      </p>
     </div>
   </dialog.Dialog>
 }
@@ -53,6 +58,7 @@ pub view Comparison() {
 view Card(heat: Heat) {
   <section class="heat" role="group" aria-labelledby="heat-{heat.start.rule.name}">
     <h3 id="heat-{heat.start.rule.name}">{words.rule_title(heat.start.rule)}</h3>
+    <Sketch heat={heat}/>
     <div class="findings">
       match heat.progress {
         :working(moves) => {
@@ -77,6 +83,33 @@ view Card(heat: Heat) {
       </button>
     </div>
   </section>
+}
+
+view Sketch(heat: Heat) {
+  var canvas: HTMLCanvasElement? = none
+  var resizes = 0
+  live is_done = heat.progress is :done(_)
+
+  task paint {
+    restart on @is_done, @resizes
+
+    await next_draw()
+    target = @canvas else return
+    if heat.progress is :done(report) {
+      sketch.draw(target, report.trial)
+    } else {
+      sketch.draw(target, Trial(heat.start, playback.stride))
+    }
+  }
+
+  <canvas
+    role="img"
+    aria-label={if @is_done { "The carts' trails, and where they stopped" } else { "The start" }}
+    on.mount={
+      @canvas = element
+      ResizeObserver(_ => @resizes += 1).observe(element)
+    }
+  ></canvas>
 }
 
 view Findings(report: Report) {

@@ -4,7 +4,7 @@ import ../rules/scenes { Scene }
 import ./comparing {
   compare, findings, in_heat, is_comparing, open_scene, scatter_findings, summary,
 }
-import ./driving { count, headline, opening_count, point, press }
+import ./driving { Device, count, headline, open_on, opening_count, point, press }
 
 with test_tabs
 
@@ -154,4 +154,19 @@ test "comparing pauses a race, and puts back a cart that's being carried" {
   tab.press("escape")
   wait(2s)
   expect headline(tab) == paused and paused.starts_with("Move ") and tab.is_visible("Play")
+}
+
+test "the races are side by side on a laptop, and one under another on a phone" {
+  set_time_limit(2m)
+  device = each(Device.laptop, Device.phone)
+  tab = open_on(device, "/")
+  compare(tab)
+  [first, second, third] = tab.bounding_boxes(css(".heat canvas")) else panic("there aren't three")
+  expect first.width >= 280.0 and third.x + third.width <= F64(device.width)
+  expect not tab.overflows_horizontally(css(".comparison"))
+  if device == :laptop {
+    expect first.y == second.y and second.y == third.y and first.x < second.x < third.x
+  } else {
+    expect first.x == second.x and second.x == third.x and first.y < second.y < third.y
+  }
 }
