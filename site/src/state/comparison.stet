@@ -49,12 +49,22 @@ pub fn watch(rule: Rule) {
   playback.take_over(Trial(heat.start, playback.stride))
   close()
   playback.toggle()
+  show_the_beach()
 }
 
 pub fn skip_to_end(rule: Rule) {
   some(:done(report)) = @heats.get(Int(rule))?.progress else return
   playback.take_over(report.trial)
   close()
+  show_the_beach()
+}
+
+// In a narrow window the button is below the beach, and the dialog gives it the focus as it closes.
+action show_the_beach() {
+  restart if running
+
+  await next_draw()
+  Window.scroll_into_view("beach")
 }
 
 action work_out(rule: Rule) {

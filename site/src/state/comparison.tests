@@ -7,7 +7,7 @@ import ../views/comparing {
   click_skip, click_watch, compare, findings, in_heat, is_comparing, open_scene, scatter_findings,
   summary,
 }
-import ../views/driving { count, headline }
+import ../views/driving { canvas, count, headline, open_on }
 import ../words
 
 with test_tabs
@@ -167,4 +167,15 @@ test "skipping leaves the page as playing every move does, and it goes on and re
 
   expect where_it_stands(tab) == where_it_stands(twin)
   expect saved(tab, :three_winners) == Scene.three_winners.beach()
+}
+
+test "on a phone, watching or skipping brings the beach back into view" {
+  set_time_limit(2m)
+  tab = open_on(:phone, "/")
+  tab.resize(360, 560)
+  compare(tab)
+  expect tab.bounding_box(css(canvas)).y < -1.0
+  if each(false, true) { click_watch(tab, :points) } else { click_skip(tab, :points) }
+  wait(1s)
+  expect tab.bounding_box(css(canvas)).y >= -1.0
 }
