@@ -25,7 +25,7 @@ pub fn Scene.story(self) -> Str {
     :three_winners => "The same ballots elect a different cart under each rule. Pick up Mint: squeezed in the middle, it has no winning spot at all under a single vote, yet it wins on points."
     :spoiler => "Most people here like Cherry better than Blueberry, but Orange splits their votes. Send Orange home, or hold a runoff, and Cherry wins."
     :middle => "Two carts start in opposite corners. Press Play and they meet in the middle, like two parties courting the same swing voters."
-    :scatter => "Press Play, and a single vote drives these five carts apart. Then rewind and play for points, and they huddle in the middle."
+    :scatter => "Press Play, and a single vote drives these five carts apart. Then rewind and play for points, and they huddle in the middle. Compare races shows all three endings at once."
     :chase => "With the crowd in a ring, no spot is safe for long. Press Play, and three carts chase each other around the sand forever."
     :own => "This beach is yours. Paint some sunbathers, set out up to six carts, and see which rule rewards the middle and which the edges."
     :shared => "Someone sent you this beach. Change it as you like, since it's kept apart from your own. If you open another link, this one's link brings it back as you left it."

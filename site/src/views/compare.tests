@@ -170,3 +170,11 @@ test "the races are side by side on a laptop, and one under another on a phone" 
     expect first.x == second.x and second.x == third.x and first.y < second.y < third.y
   }
 }
+
+test "the help and the story of the scattering carts tell of comparing" {
+  tab = open_scene(:scatter)
+  expect tab.has_text(css(".story"), "Compare races")
+  tab.click("How it works")
+  expect tab.texts(css(".help h3")).has("Compare races")
+  expect tab.has_text(css(".help dl"), "Compare races")
+}

@@ -29,6 +29,12 @@ pub view Help() {
         <Topic title="Play">
           "The carts take turns in alphabetical order. A cart moves only to reach a higher place, or a higher score in the place that it has, and it picks the best spot in reach. In a runoff, its score is its votes in the last round that it's in."
         </Topic>
+        <Topic title="Compare races">
+          "This works out a race under each rule, from where Rewind would put the carts. Each stops when it settles or loops, or after 1,000 moves. Its figures cover its ending: its last position, one round of its loop, or its last 100 moves. Watch a race or skip to its end, and one Undo takes that back."
+        </Topic>
+        <Topic title="Huddles">
+          "Carts that would hide each other shrink to pins, each with a line to its letter. The pin is where the cart stands, and you can pick it up by either."
+        </Topic>
         <Topic title="Keys">
           "With the beach in focus, the arrows move the cart or the brush, and Enter paints or erases."
         </Topic>
