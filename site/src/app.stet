@@ -18,7 +18,7 @@ import ./views/tools { Tools }
 import ./views/transport { Transport }
 
 // Nothing but a turn, or a trial that's made of turns, can pass a change off as a cart's own move.
-claim never uses editor.follow_race except [playback.take_turn, playback.take_over]
+claim never uses editor.follow_race except [playback.take_turn, playback.follow_trial]
 
 // Starting over never takes away painting or erasing without a yes.
 claim before editor.start_over() { not editor.is_crowd_edited or dialog.confirm returned true }

@@ -35,6 +35,20 @@ pub fn spots_from(middle: Point, positions: [Lineup]) -> Spots {
 
 // Most first and then by the alphabet, without the carts that never win.
 fn count_wins(winners: [Flavor?]) -> List<Wins> {
+  claim every wins in result {
+    wins.positions > 0 and wins.positions == winners.count(winner => winner == wins.flavor)
+  }
+
+  claim every flavor: Flavor {
+    not winners.has(some(flavor)) or any wins in result { wins.flavor == flavor }
+  }
+
+  claim every at in 1..result.size {
+    (earlier, later) = (result[at - 1], result[at])
+    earlier.positions > later.positions
+      or (earlier.positions == later.positions and Int(earlier.flavor) < Int(later.flavor))
+  }
+
   Flavor.all
     .map(flavor => Wins { flavor, positions: winners.count(winner => winner == flavor) })
     .filter(wins => wins.positions > 0)

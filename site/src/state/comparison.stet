@@ -31,6 +31,9 @@ tested claim every heat in @heats {
 }
 
 pub fn open() {
+  claim never uses playback.forget
+  claim never uses Storage.set
+
   if @is_open or not playback.can_play { return }
   hand.cancel()
   playback.pause()
@@ -40,6 +43,9 @@ pub fn open() {
 }
 
 pub fn close() {
+  claim never uses playback.forget
+  claim never uses Storage.set
+
   work_out.stop()
   @heats = []
 }

@@ -53,13 +53,18 @@ pub fn rewind() {
   forget()
 }
 
-// Puts a trial's race on the beach, paused where it has got to. That's a step to undo even if the
-// beach looks the same, so that Undo can't take back something earlier instead.
+// Puts a trial's race on the beach, paused where it has got to.
 pub fn take_over(trial: Trial) {
-  claim before editor.follow_race(next) { next == trial.beach }
-
   forget()
   clear_the_sand()
+  follow_trial(trial)
+}
+
+// This is a step to undo even if the beach looks the same, so that Undo can't take back something
+// earlier instead.
+fn follow_trial(trial: Trial) {
+  claim before editor.follow_race(next) { next == trial.beach }
+
   editor.follow_race(trial.beach, is_new_step: true)
   (@race, @has_undo_step) = (trial.race, true)
 }
