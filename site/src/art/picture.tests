@@ -3,6 +3,7 @@ import test_tabs { BrowserTab, css, open_tab, wait }
 import ../rules/code
 import ../rules/helpers { cart, group, lineup_of }
 import ../rules/lineup { Flavor }
+import ../views/comparing { click_skip, compare }
 import ../views/driving { click, color, count, headline, is_close, point, saved_beach }
 
 with test_tabs
@@ -88,4 +89,27 @@ test "the fullest beach takes no more sunbathers, and can still be played" {
   tab.click("Leaps")
   tab.click("One move")
   expect headline(tab).starts_with("Move 1: Blueberry climbs")
+}
+
+// Cherry's first leap is from 36, 20 to 10, 14, and the newest line is nine parts Cherry.
+test "trails last through a comparison, and a race that's skipped has the trails that Play leaves" {
+  set_time_limit(2m)
+  tab = open_small_beach()
+  for control in ["Leaps", "One move"] { tab.click(control) }
+  wait(1s)
+  compare(tab)
+  tab.press("escape")
+  expect is_close(color(tab, 23.0, 17.0), 223, 66, 96)
+
+  compare(tab)
+  click_skip(tab, :single)
+  (skipped_to, skipped) = (headline(tab), color(tab, 23.0, 17.0))
+  expect not is_sand(tab, 23.0, 17.0)
+  tab.click("Rewind")
+  for _ in 0..60 {
+    if headline(tab) != skipped_to { tab.press("n") }
+  }
+
+  wait(1s)
+  expect headline(tab) == skipped_to and color(tab, 23.0, 17.0) == skipped
 }
