@@ -125,6 +125,6 @@ pub fn best_move(beach: Beach, mover: Int, stride: Stride) -> Spot? {
   best
 }
 
-fn is_nearer(from: Spot, spot: Spot, other: Spot) -> Bool {
+pub fn is_nearer(from: Spot, spot: Spot, other: Spot) -> Bool {
   squared_distance(from.center(), spot.center()) < squared_distance(from.center(), other.center())
 }
