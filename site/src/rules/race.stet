@@ -2,8 +2,10 @@
 import ./beach { Beach }
 import ./election { Rule }
 import ./grid { Spot }
-import ./lineup { Flavor, Lineup }
+import ./lineup { Cart, Flavor, Lineup }
+import ./paper { first_choices }
 import ./strategy { Outcome, Stride, best_move, improves, is_best_move, is_stuck, outcome }
+import ./tow { has_no_tow, is_nearest_tow, nearest_tow }
 
 // A race may never end, so it keeps only this many of its latest moves and positions.
 const moves_kept = 150
@@ -42,6 +44,12 @@ pub fn Race.advance(edit self, edit beach: Beach, stride: Stride) -> ignorable M
       and @turn == (mover + 1) % beach.lineup.carts.size
   }
 
+  // Only a stranded cart goes out of reach, and it's somebody's first choice where it lands.
+  claim if result is some(move) and not stride.allows(move.from, move.to) {
+    is_stranded(old beach, Cart { flavor: move.flavor, spot: move.from })
+      and first_choices(beach, Cart { flavor: move.flavor, spot: move.to }) > 0
+  }
+
   // What the page reports of a move is what happened.
   claim if result is some(move) {
     move.rule == beach.rule
@@ -74,18 +82,32 @@ pub fn Race.reopen(edit self) {
   @seen.clear()
 }
 
-// No cart has a better spot in reach.
-spec fn is_settled(beach: Beach, stride: Stride) -> Bool {
-  every cart in beach.lineup.carts { is_stuck(beach, cart, stride) }
+spec fn is_stranded(beach: Beach, cart: Cart) -> Bool {
+  first_choices(beach, cart) == 0 and is_stuck(beach, cart, :steps)
 }
 
-// The mover takes its best spot, and every cart that was passed over on the way to it is stuck.
+// A cart takes its best spot in reach, or with small steps its nearest tow if it's stranded.
+spec fn goes_to(beach: Beach, cart: Cart, stride: Stride, to: Spot) -> Bool {
+  is_best_move(beach, cart, stride, to)
+    or (stride == :steps and is_stranded(beach, cart) and is_nearest_tow(beach, cart, to))
+}
+
+// A cart has no better spot in reach, and nowhere to be towed.
+spec fn stays_put(beach: Beach, cart: Cart, stride: Stride) -> Bool {
+  is_stuck(beach, cart, stride) and (stride == :leaps or has_no_tow(beach, cart))
+}
+
+spec fn is_settled(beach: Beach, stride: Stride) -> Bool {
+  every cart in beach.lineup.carts { stays_put(beach, cart, stride) }
+}
+
+// The mover goes where it should, and every cart that was passed over on the way to it had to stay.
 spec fn is_next_move(beach: Beach, stride: Stride, turn: Int, mover: Int, to: Spot) -> Bool {
   0 <= mover < beach.lineup.carts.size
-    and is_best_move(beach, beach.lineup.carts[mover], stride, to)
+    and goes_to(beach, beach.lineup.carts[mover], stride, to)
     and every at, cart in beach.lineup.carts {
       is_passed_over = if turn <= mover { turn <= at < mover } else { at >= turn or at < mover }
-      not is_passed_over or is_stuck(beach, cart, stride)
+      not is_passed_over or stays_put(beach, cart, stride)
     }
 }
 
@@ -96,14 +118,25 @@ fn next_move(beach: Beach, stride: Stride, turn: Size) -> (Size, Spot)? {
 
   count = beach.lineup.carts.size
   for mover in turn..count {
-    if best_move(beach, mover, stride) is some(to) { return (mover, to) }
+    if destination(beach, mover, stride) is some(to) { return (mover, to) }
   }
 
   for mover in 0..min(turn, count) {
-    if best_move(beach, mover, stride) is some(to) { return (mover, to) }
+    if destination(beach, mover, stride) is some(to) { return (mover, to) }
   }
 
   none
+}
+
+// A leap has already looked at every spot, so only small steps can call for a tow.
+fn destination(beach: Beach, mover: Int, stride: Stride) -> Spot? {
+  require 0 <= mover < beach.lineup.carts.size
+  spec moving = beach.lineup.carts[mover]
+  claim if result is some(to) { goes_to(beach, moving, stride, to) }
+  claim if result is none { stays_put(beach, moving, stride) }
+
+  in_reach = best_move(beach, mover, stride)
+  if in_reach is none and stride == :steps { nearest_tow(beach, mover) } else { in_reach }
 }
 
 fn Race.remember(edit self, lineup: Lineup) {

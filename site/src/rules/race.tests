@@ -1,6 +1,7 @@
+import ./by_hand { hand_count }
 import ./code
 import ./scenes { Scene }
-import ./helpers { Near, cart, crowd_from, group, lineup_from, lineup_of, spot }
+import ./helpers { Near, cart, crowd_from, group, lineup_from, lineup_of, scattered_beach, spot }
 
 fn three_villages() -> Beach {
   crowd = group(1, 8, 4) + group(1, 32, 4) + group(1, 20, 22)
@@ -34,6 +35,37 @@ test "carts take their turns in alphabetical order" {
   for _ in 0..4 { race.advance(edit beach, :steps) }
   expect race.moves.map(move => move.flavor)
     == [Flavor.cherry, Flavor.mint, Flavor.plum, Flavor.cherry]
+}
+
+fn has_a_vote(beach: Beach, flavor: Flavor) -> Bool {
+  hand_count(:single, beach.crowd, beach.lineup.carts).any(it => it.1 == flavor.name and it.0 != 0)
+}
+
+test "on any beach, every move is a gain, and only a stranded cart goes far, to win a vote" (
+  rule: Rule,
+  seed: u16,
+) {
+  set_time_limit(2m)
+  var beach = scattered_beach(rule, seed)
+  var race = Race(beach.lineup)
+  for _ in 0..30 {
+    earlier = copy beach
+    move = race.advance(edit beach, :steps) else break
+    expect move.after.is_better_than(move.before)
+    if Stride.steps.allows(move.from, move.to) { continue }
+    mover = beach.lineup.position_of(move.flavor) else panic("the cart has gone")
+    expect best_move(earlier, mover, :steps) is none
+    expect not has_a_vote(earlier, move.flavor) and has_a_vote(beach, move.flavor)
+  }
+}
+
+test "a cart with no votes isn't towed if a small step gains it points" {
+  (rule, to) = each((Rule.points, spot(19, 12)), (Rule.single, spot(9, 12)))
+  lineup = lineup_of([cart(:blueberry, 10, 12), cart(:cherry, 21, 12), cart(:mint, 20, 12)])
+  var beach = Beach { crowd: group(1, 5, 12), lineup, rule }
+  var race = Race(lineup)
+  race.advance(edit beach, :steps)
+  expect beach.lineup.spot_of(:cherry) == to
 }
 
 test "a loop that's announced really repeats, at just that length" {

@@ -1,0 +1,99 @@
+import test_tabs { BrowserTab, becomes_true, wait }
+import ../rules/grid { Spot }
+import ../rules/helpers { spot }
+import ../views/comparing { click_skip, compare, findings, summary }
+import ../views/driving { color, count, headline, open_on, saved_beach }
+
+with test_tabs
+
+// Seven sunbathers lie at the left end, and the carts are on (10, 12), (20, 12) and (30, 12).
+const small_crowd = "020m000300fa01fk02fu3c745k7s449c74a42kas4sbk6ccc"
+
+fn open_link(link: Str) -> BrowserTab { open_on(:laptop, "/#beach={link}") }
+
+fn places(tab: BrowserTab) -> List<Spot> { saved_beach(tab).lineup.carts.map(cart => cart.spot) }
+
+test "stranded carts are towed in their turns, and one Undo or Rewind takes the race back" {
+  set_time_limit(2m)
+  tab = open_link(small_crowd)
+  tab.click("One move")
+  expect places(tab) == [spot(10, 12), spot(12, 15), spot(30, 12)]
+  tab.click("One move")
+  expect places(tab) == [spot(10, 12), spot(12, 15), spot(12, 16)]
+  tab.click("One move")
+  expect places(tab) == [spot(10, 13), spot(12, 15), spot(12, 16)]
+  expect headline(tab) == "Move 3: Blueberry stays 1st, and goes from 6 to 7 votes."
+
+  tab.click(each("Undo", "Rewind"))
+  expect places(tab) == [spot(10, 12), spot(20, 12), spot(30, 12)] and tab.is_disabled("Rewind")
+}
+
+test "a tow leaves a trail of the cart's color" {
+  set_time_limit(2m)
+  tab = open_link(small_crowd)
+  tab.click("One move")
+  wait(1s)
+  (halfway, beside) = (color(tab, 16.0, 13.5), color(tab, 16.0, 15.5))
+  expect halfway.r > 200 and halfway.g < 90 and beside.g > 200
+}
+
+test "compared races have their tows, and one can be skipped to its end" {
+  set_time_limit(2m)
+  tab = open_link(small_crowd)
+  compare(tab)
+  expect summary(tab)[0] == "The carts start 14.0 spots from the middle, and take small steps."
+  expect findings(tab) == [
+    "1.2 spots from the middle | A loop of 21 moves, found at move 42. | Wins in the loop's 21 positions: | Blueberry 11 | Cherry 7 | Mint 3",
+    "1.0 spots from the middle | A loop of 4 moves, found at move 34. | Wins in the loop's 4 positions: | Blueberry 3 | Cherry 1",
+    "0.8 spots from the middle | A loop of 6 moves, found at move 20. | Wins in the loop's 6 positions: | Blueberry 4 | Cherry 1 | Mint 1",
+  ]
+
+  click_skip(tab, :single)
+  expect places(tab) == [spot(6, 12), spot(5, 12), spot(6, 14)]
+  expect tab.is_visible("Cherry wins") and count(tab)[0] == "Cherry 3 votes"
+}
+
+test "Play tows the carts too, and comes to the loop that the comparison found" {
+  set_time_limit(2m)
+  tab = open_link(small_crowd)
+  tab.click("Play")
+  expect becomes_true(60s, () => headline(tab).contains("loop"))
+  expect headline(tab) == "Move 42: the carts are going round a loop of 21 moves."
+  expect places(tab) == [spot(6, 12), spot(5, 12), spot(6, 14)]
+}
+
+test "with leaps, nothing is towed" {
+  set_time_limit(2m)
+  tab = open_link(small_crowd)
+  for control in ["Leaps", "One move"] { tab.click(control) }
+  expect headline(tab) == "Move 1: Cherry climbs from 2nd to 1st."
+  tab.click("One move")
+  expect places(tab) == [spot(10, 12), spot(9, 12), spot(8, 12)]
+}
+
+test "a tow goes to the upper of two spots that are equally near" {
+  tab = open_link("020a000200f801fu445k44d4")
+  tab.click("One move")
+  expect places(tab) == [spot(8, 12), spot(10, 9)]
+  expect count(tab) == ["Blueberry 1 vote", "Cherry 1 vote"]
+}
+
+test "Blueberry is towed level with its rival, and Cherry has to go nearer" {
+  (link, blueberry, cherry) = each(
+    ("0208000200fu01bd449c", spot(8, 12), spot(5, 9)),
+    ("0208000200bd01fu449c", spot(5, 9), spot(7, 12)),
+  )
+
+  tab = open_link(link)
+  tab.click("One move")
+  expect places(tab) == [blueberry, cherry]
+}
+
+test "a race settles if there's nowhere to tow a cart, or if it has a vote" {
+  (link, cherry) =
+    each(("0208000200f501fu449c", spot(30, 12)), ("020c000200f501g3448k44a4qk9c", spot(35, 12)))
+  tab = open_link(link)
+  tab.click("One move")
+  expect headline(tab) == "Settled after 0 moves. No cart can do better with a small step."
+  expect places(tab) == [spot(5, 12), cherry] and tab.is_disabled("Undo")
+}
