@@ -79,11 +79,12 @@ pub fn progress(race: Race, stride: Stride) -> Text {
 
 fn gain(move: Move) -> Text {
   (name, before, after) = (move.flavor.label, move.before, move.after)
+  opening = if move.is_tow { "{name} was towed. It" } else { "{name}" }
   if after.place < before.place {
-    return "{name} climbs from {ordinal(before.place)} to {ordinal(after.place)}"
+    return "{opening} climbs from {ordinal(before.place)} to {ordinal(after.place)}"
   }
 
-  "{name} stays {ordinal(after.place)}, and goes from {before.score} to {score(move.rule, after.score)}"
+  "{opening} stays {ordinal(after.place)}, and goes from {before.score} to {score(move.rule, after.score)}"
 }
 
 fn ordinal(place: Int) -> Text {

@@ -12,7 +12,15 @@ const moves_kept = 150
 const positions_kept = 1000
 
 // The outcomes are under the rule that held at the time.
-pub data Move { flavor: Flavor, from: Spot, to: Spot, rule: Rule, before: Outcome, after: Outcome }
+pub data Move {
+  flavor: Flavor,
+  from: Spot,
+  to: Spot,
+  rule: Rule,
+  before: Outcome,
+  after: Outcome,
+  is_tow: Bool = false,
+}
 
 // A loop's length is in moves.
 pub type Pattern = open | settled | looping(length: Int)
@@ -55,7 +63,10 @@ pub fn Race.advance(edit self, edit beach: Beach, stride: Stride) -> ignorable M
     move.rule == beach.rule
       and move.before == outcome(beach.rule, (old beach).tally(), move.flavor)
       and move.after == outcome(beach.rule, beach.tally(), move.flavor)
+      and move.is_tow == not stride.allows(move.from, move.to)
   }
+
+  claim if result is some(move) and stride == :leaps { not move.is_tow }
 
   claim if result is none { identical(beach, old beach) and is_settled(beach, stride) }
 
@@ -70,7 +81,8 @@ pub fn Race.advance(edit self, edit beach: Beach, stride: Stride) -> ignorable M
   @remember(beach.lineup)
   beach = beach.dropped(cart.flavor, to) else never
   after = outcome(beach.rule, beach.tally(), cart.flavor)
-  move = Move { flavor: cart.flavor, from: cart.spot, to, rule: beach.rule, before, after }
+  is_tow = not stride.allows(cart.spot, to)
+  move = Move { flavor: cart.flavor, from: cart.spot, to, rule: beach.rule, before, after, is_tow }
   @turn = (mover + 1) % beach.lineup.carts.size
   @record(move, beach.lineup)
   move

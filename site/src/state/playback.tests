@@ -18,14 +18,44 @@ test "stranded carts are towed in their turns, and one Undo or Rewind takes the 
   tab = open_link(small_crowd)
   tab.click("One move")
   expect places(tab) == [spot(10, 12), spot(12, 15), spot(30, 12)]
+  expect headline(tab) == "Move 1: Cherry was towed. It stays 2nd, and goes from 0 to 1 vote."
   tab.click("One move")
   expect places(tab) == [spot(10, 12), spot(12, 15), spot(12, 16)]
+  expect headline(tab) == "Move 2: Mint was towed. It climbs from 3rd to 2nd."
   tab.click("One move")
   expect places(tab) == [spot(10, 13), spot(12, 15), spot(12, 16)]
   expect headline(tab) == "Move 3: Blueberry stays 1st, and goes from 6 to 7 votes."
 
   tab.click(each("Undo", "Rewind"))
   expect places(tab) == [spot(10, 12), spot(20, 12), spot(30, 12)] and tab.is_disabled("Rewind")
+}
+
+test "a move's caption tells of a tow just if it was one, whatever is chosen afterward" {
+  (first, then, caption) = each(
+    (
+      "Small steps",
+      "Leaps",
+      "Move 1: Cherry was towed. It stays 2nd, and goes from 7 to 8 points.",
+    ),
+    ("Leaps", "Small steps", "Move 1: Cherry climbs from 2nd to 1st."),
+  )
+
+  tab = open_link(small_crowd)
+  for control in ["Points for rankings", first, "One move", then, "Runoff"] { tab.click(control) }
+  expect headline(tab) == caption
+}
+
+// A search of random beaches found this one, with six sunbathers and six carts in a runoff.
+const towed_round = "020s0106007j01190259031b04d6056q1q9deb2idlc9i5ik6gh3k7fu33bq"
+
+test "a tow can close a loop, and then the caption is the loop's" {
+  set_time_limit(2m)
+  tab = open_link(towed_round)
+  for _ in 0..52 { tab.click("One move") }
+  expect places(tab)[1] == spot(2, 13) and not headline(tab).contains("loop")
+  tab.click("One move")
+  expect places(tab)[1] == spot(4, 17)
+  expect headline(tab) == "Move 53: the carts are going round a loop of 9 moves."
 }
 
 test "a tow leaves a trail of the cart's color" {
