@@ -1,4 +1,4 @@
-import test_tabs { BrowserTab, becomes_true, wait }
+import test_tabs { BrowserTab, becomes_true, css, wait }
 import ../rules/grid { Spot }
 import ../rules/helpers { spot }
 import ../views/comparing { click_skip, compare, findings, summary }
@@ -126,4 +126,11 @@ test "a race settles if there's nowhere to tow a cart, or if it has a vote" {
   tab.click("One move")
   expect headline(tab) == "Settled after 0 moves. No cart can do better with a small step."
   expect places(tab) == [spot(5, 12), cherry] and tab.is_disabled("Undo")
+}
+
+test "the help tells of towing" {
+  tab = open_link(small_crowd)
+  tab.click("How it works")
+  expect tab.texts(css(".help h3")).has("Towing")
+  expect tab.has_text(css(".help"), "stranded when it's nobody's first choice")
 }

@@ -29,6 +29,9 @@ pub view Help() {
         <Topic title="Play">
           "The carts take turns in alphabetical order. A cart moves only to reach a higher place, or a higher score in the place that it has, and it picks the best spot in reach. In a runoff, its score is its votes in the last round that it's in."
         </Topic>
+        <Topic title="Towing">
+          "A cart is stranded when it's nobody's first choice and no small step helps it. With small steps, it's towed on its turn to the nearest free spot where it would be somebody's first choice and do better, however far off. If there's none, it's passed over. A tow counts as one move."
+        </Topic>
         <Topic title="Compare races">
           "This works out a race under each rule, from where Rewind would put the carts. Each stops when it settles or loops, or after 1,000 moves. Its figures cover its ending: its last position, one round of its loop, or its last 100 moves. Watch a race or skip to its end, and one Undo takes that back."
         </Topic>
