@@ -39,14 +39,23 @@ pub fn nearest_tow(beach: Beach, mover: Int) -> Spot? {
   claim if result is none { has_no_tow(beach, moving) }
 
   (cart, here) = (beach.lineup.carts[mover], beach.tally())
+  proof paper.votes_are_the_ballots(beach, mover)
   if here.votes[mover] > 0 { return none }
   survey = Survey(beach.crowd, beach.lineup, mover)
   now = outcome(beach.rule, here, cart.flavor)
   var nearest: Spot? = none
   for index in 0..spot_count {
+    invariant if nearest is some(found) { found.index() < index and may_tow(beach, cart, found) }
+    invariant every tried: Spot {
+      tried.index() >= index
+        or not may_tow(beach, cart, tried)
+        or (nearest is some(found) and not comes_before(cart.spot, tried, found))
+    }
+
     spot = Spot.at(index)
     if nearest is some(other) and not is_nearer(cart.spot, spot, other) { continue }
     there = survey.tally_at(spot) else continue
+    proof paper.votes_are_the_ballots(beach.dropped(cart.flavor, spot) else beach, mover)
     if there.votes[mover] > 0 and outcome(beach.rule, there, cart.flavor).is_better_than(now) {
       nearest = spot
     }
