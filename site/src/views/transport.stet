@@ -10,7 +10,11 @@ pub view Transport() {
         <button
           aria-pressed={playback.stride == stride}
           data-tip={
-            if stride == :steps { "Up to two spots a turn, unless towed" } else { "Anywhere on the sand" }
+            if stride == :steps {
+              "Up to two spots a turn, unless towed"
+            } else {
+              "Anywhere on the sand"
+            }
           }
           on.click={playback.set_stride(stride)}
         >
