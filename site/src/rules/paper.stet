@@ -2,7 +2,7 @@
 // quicker code has to come to, so it must never use that code's tally or its standings.
 import ./ballot { favorite, prefers, ranking }
 import ./beach { Beach }
-import ./grid { Point }
+import ./grid { Point, Spot }
 import ./lineup { Cart, Lineup }
 import ./tally { Tally, backers }
 
@@ -63,6 +63,44 @@ pub proof fn points_are_the_ballots(beach: Beach, at: Int) {
     sunbather => carts.size - 1 - rank(sunbather, beach.lineup, cart),
     rival => backers(beach.crowd, cart, rival),
   )
+}
+
+// Whoever puts a cart first backs it against any rival.
+pub proof fn finalists_keep_their_votes(beach: Beach, cart: Cart, rival: Cart) {
+  require beach.lineup.carts.has(cart) and beach.lineup.carts.has(rival) and cart != rival
+  claim ballots_above(beach, cart, rival) >= first_choices(beach, cart)
+  claim ballots_above(beach, rival, cart) <= beach.crowd.size - first_choices(beach, cart)
+
+  at = beach.lineup.carts.find(cart) else never
+  votes_are_the_ballots(beach, at)
+  finals_are_the_ballots(beach, cart, rival)
+  finals_are_the_ballots(beach, rival, cart)
+  tally.everyone_backs_one(beach.crowd, cart, rival)
+  counts_overlap(
+    beach.crowd,
+    sunbather => favorite(sunbather, beach.lineup) == at,
+    sunbather => prefers(sunbather, rival, cart),
+  )
+}
+
+// A cart with no votes has none to lose to a rival by moving.
+pub proof fn no_rival_gains(beach: Beach, cart: Cart, spot: Spot, after: Beach, at: Int) {
+  require beach.lineup.carts.has(cart) and first_choices(beach, cart) == 0
+  require beach.dropped(cart.flavor, spot) == after and 0 <= at < beach.lineup.carts.size
+  claim beach.lineup.carts[at] == cart
+    or first_choices(after, after.lineup.carts[at]) <= first_choices(beach, beach.lineup.carts[at])
+
+  mover = beach.lineup.carts.find(cart) else never
+  if at == mover { return }
+  votes_are_the_ballots(beach, mover)
+  prove every sunbather in beach.crowd { favorite(sunbather, beach.lineup) != mover }
+  prove every sunbather in beach.crowd {
+    favorite(sunbather, after.lineup) != at or favorite(sunbather, beach.lineup) == at
+  }
+
+  prove after.tally().votes[at] <= beach.tally().votes[at]
+  votes_are_the_ballots(beach, at)
+  votes_are_the_ballots(after, at)
 }
 
 proof fn higher_is_preferred(sunbather: Point, lineup: Lineup, cart: Cart, rival: Cart) {

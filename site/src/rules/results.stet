@@ -97,6 +97,48 @@ pub proof fn gains_are_real(beach: Beach, cart: Cart, spot: Spot) {
   if beach.dropped(cart.flavor, spot) is some(after) { outcomes_are_right(after, moved) }
 }
 
+// Only under points can a cart win its first vote and be no better off. So under the other rules,
+// asking that a tow be a gain never rules a spot out.
+pub proof fn a_first_vote_is_a_gain(beach: Beach, cart: Cart, spot: Spot, after: Beach) {
+  require beach.rule != :points and beach.lineup.carts.has(cart)
+  require beach.dropped(cart.flavor, spot) == after
+  require first_choices(beach, cart) == 0
+  require first_choices(after, Cart { flavor: cart.flavor, spot }) > 0
+  claim improves(beach, cart.flavor, spot)
+
+  moved = Cart { flavor: cart.flavor, spot }
+  (carts, later) = (beach.lineup.carts, after.lineup.carts)
+  gains_are_real(beach, cart, spot)
+
+  // No rival gains a vote, so none overtakes the cart.
+  prove every at, rival in carts {
+    rival == cart or first_choices(after, later[at]) <= first_choices(beach, rival)
+  } by {
+    paper.no_rival_gains(beach, cart, spot, after, at)
+  }
+
+  prove every at, rival in carts {
+    not leads(after, later[at], moved) or leads(beach, rival, cart)
+  }
+
+  unfold opening_place(beach, cart)
+  unfold opening_place(after, moved)
+  prove opening_place(after, moved) <= opening_place(beach, cart)
+
+  top_two_reach_the_final(beach, cart)
+  top_two_reach_the_final(after, moved)
+
+  // It can only have been in a final against a rival that had every vote.
+  if opponent(beach, cart) is some(rival) {
+    voteless_finalist(beach, cart, rival)
+    paper.finalists_keep_their_votes(beach, rival, cart)
+    prove ballots_above(beach, cart, rival) == 0
+    prove ballots_above(beach, rival, cart) > 0
+  }
+
+  if opponent(after, moved) is some(rival) { paper.finalists_keep_their_votes(after, moved, rival) }
+}
+
 // The rest of this file is the steps of those proofs.
 
 spec fn opening_round(beach: Beach) -> [Standing] {
@@ -152,4 +194,38 @@ proof fn opponents_are_right(beach: Beach) {
   prove every cart in beach.lineup.carts {
     (opening_place(beach, cart) <= 2) == (cart == order[0].cart or cart == order[1].cart)
   }
+}
+
+proof fn top_two_reach_the_final(beach: Beach, cart: Cart) {
+  require beach.lineup.carts.has(cart)
+  claim (opponent(beach, cart) is none) == (beach.rule != :runoff or opening_place(beach, cart) > 2)
+
+  if beach.rule != :runoff { return }
+  opponents_are_right(beach)
+  prove every at, standing in opening_round(beach) {
+    opening_place(beach, standing.cart) == at + 1
+  } by {
+    opening_place_is_right(beach, at)
+  }
+}
+
+proof fn voteless_finalist(beach: Beach, cart: Cart, rival: Cart) {
+  require beach.lineup.carts.has(cart) and first_choices(beach, cart) == 0
+  require opponent(beach, cart) == rival
+  claim first_choices(beach, rival) == beach.crowd.size
+
+  order = opening_round(beach)
+  opening_scores_are_right(beach)
+  prove every at, standing in order { opening_place(beach, standing.cart) == at + 1 } by {
+    opening_place_is_right(beach, at)
+  }
+
+  prove cart == order[0].cart or cart == order[1].cart
+  prove rival == order[0].cart or rival == order[1].cart
+  prove every standing in order { standing.cart == rival or standing.score == 0 }
+  prove every at, other in beach.lineup.carts { other == rival or beach.tally().votes[at] == 0 }
+  leader = beach.lineup.carts.find(rival) else never
+  votes = beach.tally().votes
+  prove votes[..leader].sum() == 0 and votes[leader + 1..].sum() == 0
+  paper.votes_are_the_ballots(beach, leader)
 }
