@@ -71,16 +71,9 @@ pub proof fn finalists_keep_their_votes(beach: Beach, cart: Cart, rival: Cart) {
   claim ballots_above(beach, cart, rival) >= first_choices(beach, cart)
   claim ballots_above(beach, rival, cart) <= beach.crowd.size - first_choices(beach, cart)
 
-  at = beach.lineup.carts.find(cart) else never
-  votes_are_the_ballots(beach, at)
   finals_are_the_ballots(beach, cart, rival)
   finals_are_the_ballots(beach, rival, cart)
   tally.everyone_backs_one(beach.crowd, cart, rival)
-  counts_overlap(
-    beach.crowd,
-    sunbather => favorite(sunbather, beach.lineup) == at,
-    sunbather => prefers(sunbather, rival, cart),
-  )
 }
 
 // A cart with no votes has none to lose to a rival by moving.

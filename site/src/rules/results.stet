@@ -121,12 +121,9 @@ pub proof fn a_first_vote_is_a_gain(beach: Beach, cart: Cart, spot: Spot, after:
     not leads(after, later[at], moved) or leads(beach, rival, cart)
   }
 
-  unfold opening_place(beach, cart)
-  unfold opening_place(after, moved)
   prove opening_place(after, moved) <= opening_place(beach, cart)
 
   top_two_reach_the_final(beach, cart)
-  top_two_reach_the_final(after, moved)
 
   // It can only have been in a final against a rival that had every vote.
   if opponent(beach, cart) is some(rival) {
@@ -202,11 +199,6 @@ proof fn top_two_reach_the_final(beach: Beach, cart: Cart) {
 
   if beach.rule != :runoff { return }
   opponents_are_right(beach)
-  prove every at, standing in opening_round(beach) {
-    opening_place(beach, standing.cart) == at + 1
-  } by {
-    opening_place_is_right(beach, at)
-  }
 }
 
 proof fn voteless_finalist(beach: Beach, cart: Cart, rival: Cart) {
