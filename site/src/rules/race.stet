@@ -68,6 +68,9 @@ pub fn Race.advance(edit self, edit beach: Beach, stride: Stride) -> ignorable M
 
   claim if result is some(move) and stride == :leaps { not move.is_tow }
 
+  // Every move counts once, however far it goes.
+  claim @move_count == old @move_count + Int(result is not none)
+
   claim if result is none { identical(beach, old beach) and is_settled(beach, stride) }
 
   (mover, to) = next_move(beach, stride, @turn) else {
