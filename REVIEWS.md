@@ -69,3 +69,72 @@ These are known or look deliberate, but could hurt a user.
 - **The keyboard can't ask everyone.** Worked out from the scenes' crowds, no spot reaches 8 of the 201
   sunbathers in Race to the middle, and from 0 to 7 in the other scenes.
 - **README.md's open question about tows under points still stands.** Its example does as it says.
+
+## 2027-01-09, a second review, at 7356bf1
+
+### What was tried
+
+This one looked where the first didn't, again on the built site in headless Chromium, with emulated touch.
+The code hasn't changed since, so the four bugs above are still open.
+
+- 5,250 random steps on 75 generated beaches of 1 to 12 sunbathers, laid out for ties and in corners,
+  against a model written for this review. They mixed One move with changes of rule and of steps or leaps
+  in mid-race, Undo, Redo, Rewind, comparing, and adding and sending home carts. Every move's caption
+  (2,340 moves, with 258 tows), count, one-on-one line, ballot from Ask and small map agreed. So did the
+  ticket's case 3.
+- Double clicks, keys pressed behind each dialog, a pen, a pinch, two mouse buttons, a resize in mid-drag,
+  twelve window sizes from 320 to 2,560 pixels wide, dark mode and high contrast.
+- Full storage, a frozen tab, links with stray text, plain HTTP, comparing after its script failed to
+  load, 400 sunbathers at a sixth of the speed, memory over 424 moves and 90 comparisons, and a reset of
+  the graphics.
+
+Again, no wrong vote, map or race turned up. There are three bugs, of which only the first changes a beach.
+
+### Bugs, worst first
+
+1. **A double click on Keep my crowd erases some of the crowd. Other buttons that close a dialog can
+   change the beach too.**
+   - *Input:* On a first visit at 1280 × 800, choose Erase and click (8, 13), which leaves 180 ballots.
+     Click Start this scene over, and then double-click the middle of Keep my crowd.
+   - *Right:* There are still 180. README.md says that declining changes nothing else, and its rule 5
+     says the same of closing a comparison. A double click on a cart's Send home button does act just once.
+   - *Seen:* There are 177, and that's saved, with no message. It happened on every try, with 50 to 300 ms
+     between the clicks. Undo brings them back, if she notices before she changes scene or reloads.
+   - *Also seen:* With Paint chosen, the same double click adds sunbathers. With Blueberry picked up, it
+     sends Blueberry to (31, 11), and Mint wins in its place. A double click on Start over leaves Blueberry
+     on (36, 11), so the scene isn't as it began. On a touch screen of 390 × 844, open Scatter or huddle,
+     tap Compare races, and double-tap Close: Blueberry goes from (17, 11) to (36, 0), and from 1st to last.
+
+2. **After the browser resets its graphics, the beach and the small maps stay blank.**
+   - *Input:* Open the page with an accelerated canvas, and restart the browser's GPU process, as a
+     driver's reset would. Here that was DevTools' `Browser.crashGpuProcess`, with the flags
+     `--use-angle=swiftshader --enable-unsafe-swiftshader --ignore-gpu-blocklist --enable-gpu-rasterization`.
+   - *Right:* The pictures come back once the browser has restored the canvas, which it reported doing.
+   - *Seen:* Five seconds later, and after moving the mouse over it, the sand has no crowd, carts or tint,
+     under "Drag it onto any tinted spot." Choosing Runoff brings back the beach, but the three small maps
+     stay blank. The beach itself isn't lost.
+
+3. **In high contrast, the count doesn't show the name of the cart that's picked up.**
+   - *Input:* Open the page with forced colors, as Windows' contrast themes give. Here they were emulated.
+   - *Right:* The first row reads "Blueberry 80 votes", as the other rows give their names.
+   - *Seen:* In the light theme the name can't be seen at all, and in the dark one it's black on nearly
+     black. On a first visit, that's the winner's row.
+
+### For the owner to decide
+
+These are known or look deliberate, but could hurt a user.
+
+- **In a narrow window, nothing shows that there are more scenes.** At 390 × 844 the row of tabs looks
+  complete with three, and after opening a link, none of those is marked as open. A swipe finds the
+  rest. At 600 × 700 with a mouse, Your beach is out of sight, with no scroll bar, and the wheel doesn't
+  bring it in.
+- **A pinch on the sand, or a click on the sea, moves a cart.** On a first visit on a phone, spreading two
+  fingers from (18, 18) and (24, 18) zooms nothing, and takes Blueberry to (13, 18). After ten moves, pick up
+  Mint and click the sea just under the toolbar: Mint goes to the top row, and Rewind is disabled, even
+  after Undo.
+- **Undo and a change of rule in mid-race don't go well together.** After ten moves, choose Runoff and
+  Undo. The carts haven't moved, but the race is forgotten and Rewind is disabled. After five moves, Runoff
+  and five more, one Undo takes back the rule and the last five, and leaves the carts in mid-race.
+- **Only its link leads back to the work on an earlier link.** Paint on beach A from the ticket, and then
+  open another link. Back doesn't return to it, and the page has taken A's link out of the address. The
+  painting does come back if she still has that link.
