@@ -1,9 +1,10 @@
 // What can be seen and reached on a small screen.
-import test_tabs { BrowserTab, css, open_blank_tab, wait }
+import random
+import test_tabs { BoundingBox, BrowserTab, css, open_blank_tab, wait }
 import ../rules/code
 import ../rules/helpers { spot }
 import ./comparing { compare, in_heat }
-import ./driving { canvas, count, headline }
+import ./driving { canvas, count, drag, headline, opening_count }
 
 with test_tabs
 
@@ -30,24 +31,22 @@ fn Screen.shows_all_of(self, target: Str) -> Bool {
     and box.y + box.height < @height + 1.0
 }
 
-// The middle of a fingertip's room that's on the screen and off the sand, if there's any.
-fn Screen.place_to_swipe(self) -> (F64, F64)? {
-  sand = @tab.bounding_box(css(canvas))
-  if sand.x >= tip { return (tip / 2.0, @height / 2.0) }
-  if sand.y >= tip { return (@width / 2.0, tip / 2.0) }
-  if sand.y + sand.height <= @height - tip { return (@width / 2.0, @height - tip / 2.0) }
-  none
-}
-
-// A test's own taps scroll to their targets, which a person's can't.
+// Swipes along the screen's left edge, from wherever there's room off the sand. A test's own taps
+// scroll to their targets, which a person's can't.
 fn Screen.swipe_to(self, target: Str) {
-  for _ in 0..20 {
+  for _ in 0..30 {
     if @shows_all_of(target) { return }
-    (x, y) = @place_to_swipe() else panic("the sand leaves nowhere to swipe")
-    page = @tab.bounding_box(css("body"))
-    @tab.finger_down(css("body"), x - page.x, y - page.y)
-    pull = if @tab.bounding_box(target).y < 0.0 { 120.0 } else { -120.0 }
-    @tab.finger_move(css("body"), x - page.x, y - page.y + pull)
+    (sand, page) = (@tab.bounding_box(css(canvas)), @tab.bounding_box(css("body")))
+    is_above = @tab.bounding_box(target).y < 0.0
+    starts =
+      [0.05, 0.3, 0.5, 0.75].map(share => @height * if is_above { share } else { 1.0 - share })
+    from = starts.first_where(y => {
+      not sand.overlaps(BoundingBox { x: 0.0, y: y - tip / 2.0, width: tip, height: tip })
+    }) else panic("the sand leaves nowhere to swipe")
+
+    to = from + @height * if is_above { 0.2 } else { -0.2 }
+    @tab.finger_down(css("body"), tip / 2.0, from - page.y)
+    @tab.finger_move(css("body"), tip / 2.0, to - page.y)
     @tab.finger_up()
   }
 
@@ -84,4 +83,35 @@ test "on a phone held sideways, swipes reach Pause while a race is watched" {
   screen.tab.tap("Pause")
   expect screen.tab.is_visible("Play") and headline(screen.tab).starts_with("Move ")
   screen.swipe_to(css(".count li:first-child"))
+}
+
+// A finger on the sand never scrolls, so it mustn't be able to cover the screen.
+test "on a screen of any shape, all of the sand fits, and leaves room to swipe" {
+  set_time_limit(2m)
+  var dice = random.new(26)
+  tab = touch_screen(390, 844, "/").tab
+  for _ in 0..80 {
+    (width, height) = (320 + dice.below(1100), 240 + dice.below([200, 900][dice.below(2)]))
+    tab.resize(width, height)
+    sand = tab.bounding_box(css(canvas))
+    expect sand.x >= 0.0 and sand.x + sand.width <= F64(width)
+    expect sand.height + 2.0 * tip <= F64(height)
+
+    // It keeps its shape, and isn't made much smaller than it has to be.
+    expect (sand.height - sand.width * 672.0 / 996.0).abs() < 1.0
+    expect sand.width >= 0.5 * F64(width) or sand.height >= 0.6 * F64(height)
+  }
+}
+
+test "on a phone held sideways, a finger on the sand drags and paints" {
+  set_time_limit(2m)
+  (width, height) = each((667, 375), (844, 390))
+  screen = touch_screen(width, height, "/")
+  tab = screen.tab
+  screen.swipe_to(css(canvas))
+  drag(tab, :phone, [(8.0, 13.0), (12.0, 18.0)])
+  expect count(tab) != opening_count and count(tab).has("Blueberry 79 votes")
+  tab.tap("Paint")
+  drag(tab, :phone, [(18.0, 3.0), (18.0, 22.0)])
+  expect not tab.is_visible("189 ballots")
 }
