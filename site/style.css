@@ -67,7 +67,7 @@ aside header { display: flex; align-items: baseline; justify-content: space-betw
   container-type: inline-size;
   overflow: hidden;
   border-radius: 16px;
-  background: var(--card);
+  background: var(--sea);
   box-shadow: 0 0 0 1px var(--border), 0 8px 24px rgb(90 60 10 / 0.1);
 }
 
@@ -78,7 +78,6 @@ aside header { display: flex; align-items: baseline; justify-content: space-betw
   justify-content: space-between;
   gap: 0.5rem;
   padding: 0.6rem 0.75rem 0;
-  background: var(--sea);
 }
 
 .pills { display: flex; gap: 2px; padding: 3px; border-radius: 99px; background: #0d5f73 }
@@ -99,9 +98,13 @@ aside header { display: flex; align-items: baseline; justify-content: space-betw
   }
 }
 
+/* A finger on the sand doesn't scroll, so the sand always leaves some of the screen to swipe on. */
 #beach {
+  --room: 4rem;
   display: block;
-  width: 100%;
+  width: min(100%, (100svh - var(--room)) * 996 / 672);
+  margin-inline: auto;
+  scroll-margin-top: var(--room);
   aspect-ratio: 996 / 672;
   background: var(--sand);
   touch-action: none;
@@ -113,7 +116,7 @@ aside header { display: flex; align-items: baseline; justify-content: space-betw
 #beach.grabbable { cursor: grab }
 #beach.carrying { cursor: grabbing }
 
-.caption { display: flex; align-items: center; gap: 0.7rem; min-height: 3.6rem; padding: 0.4rem 1rem }
+.caption { display: flex; align-items: center; gap: 0.7rem; min-height: 3.6rem; padding: 0.4rem 1rem; background: var(--card) }
 .caption p { display: grid; margin: 0; line-height: 1.35 }
 .caption small { color: var(--muted-foreground) }
 .caption .scoop { width: 1.9rem; height: 1.9rem }
@@ -209,11 +212,12 @@ aside header { display: flex; align-items: baseline; justify-content: space-betw
   .masthead p { display: none }
   .scenes { flex-wrap: nowrap; overflow-x: auto; scrollbar-width: none }
   .story { font-size: 0.9rem }
-  .stage { display: grid; grid-template-columns: minmax(0, 1fr); margin-inline: -0.6rem; border-radius: 0; background: var(--sea) }
+  .stage { display: grid; grid-template-columns: minmax(0, 1fr); margin-inline: -0.6rem; border-radius: 0 }
   .toolbar { display: contents }
+  #beach { scroll-margin-block: 0 var(--room) }
   .tools { justify-self: center; margin-top: 0.6rem }
   .transport { order: 1; flex-wrap: wrap; justify-content: center; padding: 0.3rem 0.3rem 0.6rem; background: var(--sand) }
-  .caption { order: 2; min-height: 5.5rem; background: var(--card) }
+  .caption { order: 2; min-height: 5.5rem }
   .pills button { min-height: 2.4rem; padding-inline: 0.55rem; font-size: 0.875rem }
   .heats { grid-template-columns: minmax(0, 1fr); gap: 1.75rem }
 }
