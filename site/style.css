@@ -111,6 +111,9 @@ aside header { display: flex; align-items: baseline; justify-content: space-betw
   user-select: none;
 }
 
+/* Zooming in can still fill the screen with sand, and then two fingers have to be the way out. */
+#beach.zoomed { touch-action: pinch-zoom }
+
 #beach:focus-visible { outline: 3px solid var(--ring); outline-offset: -3px }
 #beach.aiming { cursor: crosshair }
 #beach.grabbable { cursor: grab }

@@ -1,6 +1,6 @@
 // What can be seen and reached on a small screen.
 import random
-import test_tabs { BoundingBox, BrowserTab, css, open_blank_tab, wait }
+import test_tabs { BoundingBox, BrowserTab, becomes_true, css, open_blank_tab, wait }
 import ../rules/code
 import ../rules/helpers { spot }
 import ./comparing { compare, in_heat }
@@ -114,4 +114,17 @@ test "on a phone held sideways, a finger on the sand drags and paints" {
   tab.tap("Paint")
   drag(tab, :phone, [(18.0, 3.0), (18.0, 22.0)])
   expect not tab.is_visible("189 ballots")
+}
+
+// A test's zoom ends when its fingers lift, so a second pinch can't be tried here.
+test "while the page is zoomed in, the sand leaves two fingers to the browser" {
+  set_time_limit(2m)
+  tab = touch_screen(667, 375, "/").tab
+  expect tab.count(css("#beach.zoomed")) == 0
+  tab.finger_down(css(".story"), 250.0, 20.0)
+  tab.finger_down(css(".story"), 350.0, 20.0, finger: 2)
+  tab.finger_move(css(".story"), 500.0, 20.0, finger: 2)
+  expect becomes_true(1s, () => tab.count(css("#beach.zoomed")) == 1)
+  for finger in [1, 2] { tab.finger_up(finger: finger) }
+  expect becomes_true(1s, () => tab.count(css("#beach.zoomed")) == 0)
 }

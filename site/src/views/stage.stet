@@ -20,6 +20,15 @@ pub view Stage() {
   }
 
   var resizes = 0
+  var is_zoomed = false
+
+  fn observe(canvas: HTMLCanvasElement) {
+    ResizeObserver(_ => @resizes += 1).observe(canvas)
+    if window.visual_viewport is some(shown) {
+      @is_zoomed = shown.scale > 1.0
+      shown.on_resize(_ => @is_zoomed = shown.scale > 1.0)
+    }
+  }
 
   task paint {
     restart on @picture, @resizes
@@ -36,6 +45,7 @@ pub view Stage() {
     class.aiming={hand.tool != :move}
     class.grabbable={hand.is_over_cart}
     class.carrying={hand.is_carrying}
+    class.zoomed={@is_zoomed}
     on.keydown={keys.on_beach(event)}
     on.pointerdown={
       if event.button == 0 {
@@ -46,6 +56,6 @@ pub view Stage() {
     on.pointerup={hand.lift(event.id)}
     on.pointercancel={hand.lose(event.id)}
     on.pointerleave={if not event.touch or hand.tool != :ask { hand.leave() }}
-    on.mount={ResizeObserver(_ => @resizes += 1).observe(element)}
+    on.mount={observe(element)}
   ></canvas>
 }
