@@ -48,6 +48,7 @@ pub table Device | width: Int | height: Int | pixel_ratio: F64 | has_touch: Bool
   small_tablet   | 600        | 960         | 2.0              | true
   large_tablet   | 1600       | 1100        | 1.0              | true
   narrow_window  | 500        | 900         | 2.0              | false
+  large_phone    | 390        | 844         | 3.0              | true
 }
 
 pub fn open_on(device: Device, address: Str) -> BrowserTab {
