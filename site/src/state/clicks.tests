@@ -1,7 +1,8 @@
 // A button that closes a dialog does only what it says, even when it's clicked twice.
+import random
 import test_tabs { BrowserTab, css, wait }
-import ../views/comparing { compare, is_comparing }
-import ../views/driving { Device, click, count, let_go, open_on, opening_count }
+import ../views/comparing { compare, in_heat, is_comparing }
+import ../views/driving { Device, canvas, click, count, let_go, open_on, opening_count }
 
 with test_tabs
 
@@ -63,4 +64,70 @@ test "on a phone, a double tap on a comparison's Close moves no cart" {
   strike_twice(tab, :large_phone, middle_of(tab, "Close"), 100ms)
   expect not is_comparing(tab) and count(tab)[0] == "Blueberry 64 votes"
   expect tab.is_disabled("Undo") and tab.is_disabled(restart)
+}
+
+type Way = close_help | outside_help | close_comparison | watch | skip | keep_crowd | start_over
+
+// Opens a dialog, and gives a place where a click closes it in this way.
+fn open_dialog(tab: BrowserTab, way: Way) -> (F64, F64) {
+  match way {
+    :close_help | :outside_help => tab.click("How it works")
+    :close_comparison | :watch | :skip => compare(tab)
+    :keep_crowd | :start_over => tab.click(restart)
+  }
+
+  match way {
+    :close_help | :close_comparison => middle_of(tab, "Close")
+    :outside_help => (4.0, 300.0)
+    :watch => middle_of(tab, in_heat(:single, "button:first-child"))
+    :skip => middle_of(tab, in_heat(:single, "button:last-child"))
+    :keep_crowd => middle_of(tab, "Keep my crowd")
+    :start_over => middle_of(tab, "Start over")
+  }
+}
+
+// A race that's being watched goes on changing the count and the caption by itself.
+fn all_that_shows(tab: BrowserTab) -> List<Text> {
+  chosen = tab.texts(css("[aria-pressed=true], [aria-selected=true], :checked + .about strong"))
+  result = if tab.is_visible("Pause") { ".count header" } else { ".count, .caption" }
+  chosen + tab.texts(css(".play, dialog")) + tab.texts(css(result))
+}
+
+test "however a click closes a dialog, a press in the next half second does nothing, anywhere" {
+  set_time_limit(3m)
+  (device, way) = (each(Device.laptop, Device.large_phone), each(Way.all))
+  tab = open_on(device, "/#beach=020m000300fa01fk02fu3c745k7s449c74a42kas4sbk6ccc")
+  var dice = random.new(10 * Int(device) + Int(way))
+  for behind in [css(canvas), ["Ask", "Leaps", "Undo", "The spoiler", "One move"][dice.below(5)]] {
+    tab.click("Paint")
+    click(tab, 4 + dice.below(30), 20)
+    strike(tab, device, open_dialog(tab, way))
+    expect tab.count(css("dialog[open]")) == 0
+    closed = all_that_shows(tab)
+    wait([0ms, 300ms, 480ms][dice.below(3)])
+
+    // A press that begins too soon is still ignored when it ends later.
+    press_at(tab, device, middle_of(tab, behind))
+    wait([0ms, 200ms][dice.below(2)])
+    let_go(tab, device)
+    expect all_that_shows(tab) == closed
+    wait(520ms)
+    strike(tab, device, middle_of(tab, "Erase"))
+    expect tab.attribute("Erase", "aria-pressed") == "true"
+  }
+}
+
+test "a press is taken at once in a dialog that's still open, or after a key has closed one" {
+  set_time_limit(2m)
+  tab = open_on(:laptop, "/")
+  tab.click("How it works")
+  tab.click(css(".help h2"))
+  tab.click("Close")
+  expect tab.count(css("dialog[open]")) == 0
+  tab.press_in("How it works", "enter")
+  expect tab.count(css("dialog[open]")) == 1
+  wait(1s)
+  tab.press_in("Close", each("enter", "escape"))
+  tab.click("Runoff")
+  expect tab.is_checked("Runoff")
 }
