@@ -2,6 +2,7 @@
 import widgets/dialog
 import widgets/toasts
 import widgets/tooltips
+import ./state/clicks
 import ./state/comparison
 import ./state/editor
 import ./state/keys
@@ -24,7 +25,12 @@ claim never uses editor.follow_race except [playback.take_turn, playback.follow_
 claim before editor.start_over() { not editor.is_crowd_edited or dialog.confirm returned true }
 
 view Page() {
-  <main on.keydown={keys.on_page(event)}>
+  <main
+    on.keydown={keys.on_page(event)}
+    on.pointerdown={clicks.press(event.time_stamp)}
+    on.pointerup={clicks.release(event.time_stamp)}
+    on.mount={clicks.guard()}
+  >
     <Masthead/>
     <SceneTabs/>
     <Story/>

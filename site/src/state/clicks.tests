@@ -72,7 +72,11 @@ type Way = close_help | outside_help | close_comparison | watch | skip | keep_cr
 fn open_dialog(tab: BrowserTab, way: Way) -> (F64, F64) {
   match way {
     :close_help | :outside_help => tab.click("How it works")
-    :close_comparison | :watch | :skip => compare(tab)
+    :close_comparison | :watch | :skip => {
+      // The key leaves a phone's page scrolled to the sand, where the button wouldn't.
+      tab.press("v")
+      wait(1s)
+    }
     :keep_crowd | :start_over => tab.click(restart)
   }
 
@@ -98,7 +102,8 @@ test "however a click closes a dialog, a press in the next half second does noth
   (device, way) = (each(Device.laptop, Device.large_phone), each(Way.all))
   tab = open_on(device, "/#beach=020m000300fa01fk02fu3c745k7s449c74a42kas4sbk6ccc")
   var dice = random.new(10 * Int(device) + Int(way))
-  for behind in [css(canvas), ["Ask", "Leaps", "Undo", "The spoiler", "One move"][dice.below(5)]] {
+  controls = ["Ask", "Leaps", "Undo", "The spoiler", "One move", "Play", "How it works"]
+  for behind in [css(canvas), controls[Int(way)]] {
     tab.click("Paint")
     click(tab, 4 + dice.below(30), 20)
     strike(tab, device, open_dialog(tab, way))

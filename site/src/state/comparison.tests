@@ -7,7 +7,7 @@ import ../views/comparing {
   click_skip, click_watch, compare, findings, in_heat, is_comparing, open_scene, scatter_findings,
   summary,
 }
-import ../views/driving { canvas, count, headline, open_on }
+import ../views/driving { canvas, click_in_dialog, count, headline, open_on }
 import ../words
 
 with test_tabs
@@ -34,7 +34,7 @@ test "a race that was skipped can be compared again, played on, and taken back b
 
   compare(tab)
   expect findings(tab) == scatter_findings and summary(tab)[0].contains("start 3.1 spots")
-  tab.click("Close")
+  click_in_dialog(tab, "Close")
   tab.click("One move")
   expect headline(tab) == "Move 21: the carts are going round a loop of 6 moves."
   tab.click("Undo")
@@ -123,6 +123,7 @@ test "from the middle of another race, Undo goes back to just there, and Redo co
   compare(tab)
   if is_watched { click_watch(tab, rule) } else { click_skip(tab, rule) }
   for _ in 0..3 { tab.press("n") }
+  wait(600ms)
   after = saved(tab, :spoiler)
   expect after != before
   tab.click("Undo")

@@ -2,7 +2,7 @@
 import random { Rng }
 import test_tabs { BrowserTab, css, open_tab, wait }
 import ../rules/code
-import ../views/driving { click, count, headline, opening_count, press }
+import ../views/driving { click, click_in_dialog, count, headline, opening_count, press }
 
 with test_tabs
 
@@ -45,7 +45,7 @@ test "agreeing brings back those who were erased, and Undo takes that back" {
   erased = count(tab)
   tab.click(restart)
   expect is_asking(tab) and not tab.is_visible("191 ballots")
-  tab.click(agree)
+  click_in_dialog(tab, agree)
   expect not is_asking(tab) and tab.is_visible("191 ballots")
   tab.click("Undo")
   expect count(tab) == erased
@@ -110,11 +110,16 @@ test "after any changes to any scene, starting over asks just if the crowd would
     expect is_asking(tab) == (before.crowd != first.crowd)
     if is_asking(tab) {
       // Enter gives the answer that has the focus.
-      if asked % 3 == 0 { tab.click(decline) } else { tab.press(["escape", "enter"][asked % 2]) }
+      if asked % 3 == 0 {
+        click_in_dialog(tab, decline)
+      } else {
+        tab.press(["escape", "enter"][asked % 2])
+      }
+
       expect not is_asking(tab)
       expect saved(tab, place, first) == before and all_that_shows(tab) == shown
       tab.click(restart)
-      tab.click(agree)
+      click_in_dialog(tab, agree)
       asked += 1
     } else {
       unasked += 1

@@ -4,7 +4,7 @@ import ../rules/scenes { Scene }
 import ./comparing {
   compare, findings, in_heat, is_comparing, open_scene, scatter_findings, summary,
 }
-import ./driving { Device, count, headline, open_on, opening_count, point, press }
+import ./driving { Device, click_in_dialog, count, headline, open_on, opening_count, point, press }
 
 with test_tabs
 
@@ -54,7 +54,8 @@ test "each comparison takes the steps and the carts as they are by then" {
   expect leaping[1].starts_with("1.4 spots from the middle | A loop of 9 moves, found at move 16.")
   expect leaping[2].starts_with("1.3 spots from the middle | A loop of 9 moves, found at move 14.")
 
-  for control in ["Close", "Small steps"] { tab.click(control) }
+  click_in_dialog(tab, "Close")
+  tab.click("Small steps")
   press(tab, 31, 14)
   point(tab, 30, 14)
   tab.pointer_up()
@@ -131,7 +132,7 @@ test "a tab that opens and closes comparisons stays just like one that doesn't" 
     for each_tab in [tab, twin] { each_tab.press(key) }
     if at % 4 == 1 { compare(tab) } else { tab.press("v") }
     for shortcut in ["p", "2", "ctrl+z"] { tab.press(shortcut) }
-    if at % 2 == 0 { tab.press("escape") } else { tab.click("Close") }
+    if at % 2 == 0 { tab.press("escape") } else { click_in_dialog(tab, "Close") }
     expect not is_comparing(tab) and all_that_lasts(tab) == all_that_lasts(twin)
   }
 }

@@ -2,6 +2,7 @@
 import test_tabs { BrowserTab, becomes_true, css, open_tab }
 import ../rules/election { Rule }
 import ../rules/scenes { Scene }
+import ./driving { click_in_dialog }
 
 pub fn open_scene(scene: Scene) -> BrowserTab {
   tab = open_tab("/")
@@ -23,7 +24,7 @@ pub fn in_heat(rule: Rule, selector: Str) -> Text {
 
 pub fn click_watch(tab: BrowserTab, rule: Rule) { tab.click(in_heat(rule, "button:first-child")) }
 
-pub fn click_skip(tab: BrowserTab, rule: Rule) { tab.click(in_heat(rule, "button:last-child")) }
+pub fn click_skip(tab: BrowserTab, rule: Rule) { click_in_dialog(tab, in_heat(rule, "button:last-child")) }
 
 pub fn summary(tab: BrowserTab) -> List<Text> { tab.texts(css(".summary p")) }
 

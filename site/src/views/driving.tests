@@ -1,5 +1,5 @@
 // Steps and questions that the page tests share. They work out the picture's layout for themselves.
-import test_tabs { BrowserTab, TestColor, css, open_blank_tab }
+import test_tabs { BrowserTab, TestColor, css, open_blank_tab, wait }
 import ../rules/beach { Beach }
 import ../rules/code
 
@@ -24,6 +24,12 @@ pub fn press(tab: BrowserTab, column: Int, row: Int) {
 pub fn click(tab: BrowserTab, column: Int, row: Int) {
   press(tab, column, row)
   tab.pointer_up()
+}
+
+// The page ignores a press that comes too soon after a click in a dialog.
+pub fn click_in_dialog(tab: BrowserTab, target: Str) {
+  tab.click(target)
+  wait(600ms)
 }
 
 pub fn color(tab: BrowserTab, column: F64, row: F64) -> TestColor {

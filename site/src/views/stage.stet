@@ -4,6 +4,7 @@ import ../art/picture { Picture }
 import ../art/scenery { aim_of, cart_scale }
 import ../art/trails { Trails }
 import ../state/carts
+import ../state/clicks
 import ../state/hand
 import ../state/keys
 import ../state/playback
@@ -48,7 +49,7 @@ pub view Stage() {
     class.zoomed={@is_zoomed}
     on.keydown={keys.on_beach(event)}
     on.pointerdown={
-      if event.button == 0 {
+      if event.button == 0 and not clicks.is_too_soon(event.time_stamp) {
         hand.press(event.id, aim_of(event), cart_scale: cart_scale(event.width))
       }
     }
