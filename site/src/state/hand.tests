@@ -6,8 +6,8 @@ import ../rules/code
 import ../rules/helpers { cart, group, lineup_of, spot }
 import ../rules/grid { Spot }
 import ../views/driving {
-  Device, color, count, drag, headline, hold, is_close, let_go, open_beach, open_on, pixel,
-  saved_beach,
+  Device, color, count, drag, headline, hold, is_close, let_go, open_beach, open_on, opening_count,
+  pixel, saved_beach,
 }
 
 with test_tabs
@@ -141,4 +141,32 @@ test "on any screen, a press is a tap until it passes the limit, and the frame s
   }
 
   expect taps > 0 and moves > 0
+}
+
+fn above(column: F64, row: F64, units: F64) -> (F64, F64) { (column, row - units / 24.0) }
+
+test "a click on the winner's crown picks it up, and moves nothing" {
+  set_time_limit(2m)
+  (device, units) = each((Device.laptop, 40.0), (Device.large_phone, 64.0))
+  tab = open_on(device, "/")
+  tab.click("Pick up Mint")
+  drag(tab, device, [above(8.0, 13.0, units)])
+  expect headline(tab).starts_with("Blueberry would win")
+  expect count(tab) == opening_count and tab.is_disabled("Undo")
+  drag(tab, device, [(12.0, 18.0)])
+  expect in_first_scene(tab, :blueberry) == spot(12, 18) and count(tab).has("Blueberry 79 votes")
+}
+
+test "on a phone, a press on a parasol picks up its own cart, and not the one behind" {
+  set_time_limit(2m)
+  tab = open_on(:large_phone, "/")
+  tab.tap("Scatter or huddle")
+  drag(tab, :large_phone, [above(22.0, 14.0, 46.0)])
+  expect headline(tab).starts_with("Orange") and tab.is_disabled("Undo")
+  drag(tab, :large_phone, [above(18.0, 14.0, 44.0), (10.0, 20.0)])
+  saved = code.parse(tab.stored(:local, "beach.scatter") else "")
+  expect saved?.lineup.spot_of(:plum) == spot(10, 20)
+  expect count(tab) == [
+    "Mint 58 votes", "Plum 56 votes", "Orange 49 votes", "Blueberry 46 votes", "Cherry 32 votes",
+  ]
 }
