@@ -2,7 +2,7 @@ import test_tabs { BrowserTab, TestColor }
 import ../rules/helpers { Near, cart, group, lineup_from, lineup_of, spot }
 import ../rules/scenes { Scene }
 import ../rules/trial { Trial }
-import ../views/driving { Device, color, drag, headline, is_close, open_beach, saved_beach }
+import ../views/driving { Device, color, drag, headline, is_close, is_flavor, open_beach, saved_beach }
 
 // Whether a point is under a whole cart, by the sizes that it's drawn at.
 fn is_under_cart(x: F64, y: F64, origin: Point, is_winner: Bool, scale: F64) -> Bool {
@@ -87,11 +87,6 @@ fn huddle_for_points() -> Beach {
 
 fn color_beside(tab: BrowserTab, at: Point, across: F64, down: F64) -> TestColor {
   color(tab, (F64(at.x) + across) / 24.0 - 0.5, (F64(at.y) + down) / 24.0 - 0.5)
-}
-
-fn is_flavor(found: TestColor, flavor: Flavor) -> Bool {
-  rgb = "{flavor.color}"[1..].parse_digits(16) else panic("that's no color")
-  is_close(found, rgb >> 16, (rgb >> 8) & 255, rgb & 255)
 }
 
 test "after the race for points, every letter, the crown and the cross can be seen" with test_tabs {

@@ -1,10 +1,13 @@
 // These read the canvas back, on beaches that are small enough to work out by hand.
+import random { Rng }
 import test_tabs { BrowserTab, css, open_tab, wait }
 import ../rules/code
 import ../rules/helpers { cart, group, lineup_of }
 import ../rules/lineup { Flavor }
 import ../views/comparing { click_skip, compare }
-import ../views/driving { click, color, count, headline, is_close, point, saved_beach }
+import ../views/driving {
+  Device, click, color, count, drag, headline, is_close, is_flavor, open_beach, point, saved_beach,
+}
 
 with test_tabs
 
@@ -112,4 +115,86 @@ test "trails last through a comparison, and a race that's skipped has the trails
 
   wait(1s)
   expect headline(tab) == skipped_to and color(tab, 23.0, 17.0) == skipped
+}
+
+// Blueberry stands on the only sunbather, so it has the crown, and no rival's map has any tint.
+fn draw_gathering(edit dice: Rng, column: Int, row: Int) -> Beach {
+  var lineup = lineup_of([cart(:blueberry, column, row), cart(:cherry, 20, 20)])
+  for flavor in Flavor.all[1..] {
+    placed = cart(
+      flavor,
+      (column - 5 + dice.below(11)).clamp(0, 39),
+      (row - 4 + dice.below(9)).clamp(0, 24),
+    )
+    lineup = lineup.added(placed) else lineup.moved(flavor, placed.spot) else lineup
+  }
+
+  Beach { crowd: group(1, column, row), lineup, rule: :single }
+}
+
+// Somewhere on or around one of these figures, in spots, and inside the picture.
+fn draw_place(edit dice: Rng, figures: [Point], scale: F64) -> (F64, F64) {
+  origin = figures[dice.below(figures.size)]
+  x = (F64(origin.x) + (50.0 * dice.float() - 25.0) * scale).clamp(-14.0, 974.0)
+  y = (F64(origin.y) + (70.0 * dice.float() - 50.0) * scale).clamp(-54.0, 610.0)
+  (x / 24.0 - 0.5, y / 24.0 - 0.5)
+}
+
+test "on any screen, a click picks up the cart whose paint is under it, and moves nothing" {
+  set_time_limit(5m)
+  (device, column, row) = each(
+    (Device.laptop, 20, 10),
+    (Device.monitor, 39, 0),
+    (Device.phone, 20, 10),
+    (Device.large_phone, 0, 0),
+    (Device.narrow_window, 20, 2),
+    (Device.small_tablet, 3, 23),
+  )
+  var dice = random.new(Int(device)), crowns = 0, bodies = 0
+  beach = draw_gathering(edit dice, column, row)
+  tab = open_beach(beach, device)
+  scale = scenery.cart_scale(tab.bounding_box(css("#beach")).width)
+  figures =
+    beach.lineup.carts.map(it => it.spot.center()) + huddle.tags(beach, scale).map(it => it.at)
+  crowned = huddle.tags(beach, scale).first_where(it => it.cart.flavor == :blueberry)?.at
+    else beach.crowd[0]
+
+  // The cart that's picked up is drawn in front, so the order changes from click to click.
+  tab.press("escape")
+  while crowns < 3 or bodies < 14 {
+    place = draw_place(edit dice, if bodies < 14 { figures } else { [crowned] }, scale)
+    paint = color(tab, place.0, place.1)
+    is_crown = is_close(paint, 0xff, 0xd2, 0x1f)
+    owner = if is_crown {
+      Flavor.blueberry
+    } else {
+      Flavor.all.first_where(flavor => is_flavor(paint, flavor)) else continue
+    }
+
+    drag(tab, device, [place])
+    expect headline(tab).starts_with(owner.label) and tab.is_disabled("Undo")
+    if is_crown { crowns += 1 } else { bodies += 1 }
+
+    // The edge of Blueberry's tint has Blueberry's color.
+    if owner == :blueberry { tab.press("escape") }
+  }
+}
+
+test "a cart that's gliding is picked up where it's drawn" {
+  set_time_limit(2m)
+  tab = open_small_beach()
+  tab.set_frame_rate(10)
+  for control in ["Leaps", "One move"] { tab.click(control) }
+  wait(100ms)
+
+  // Cherry has the crown for its leap from 36, 20 to 10, 14.
+  way = List.filled_by(
+    40,
+    step => (34.0 - 0.5 * F64(step), 20.0 - (2.0 + 0.5 * F64(step)) * 6.0 / 26.0),
+  )
+  place = way.first_where(((column, row)) => has_crown(tab, column, row))
+    else panic("Cherry isn't on its way")
+  leapt = saved_beach(tab)
+  drag(tab, :monitor, [place])
+  expect headline(tab).starts_with("Cherry would win") and saved_beach(tab) == leapt
 }

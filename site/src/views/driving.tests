@@ -2,6 +2,7 @@
 import test_tabs { BrowserTab, TestColor, css, open_blank_tab, wait }
 import ../rules/beach { Beach }
 import ../rules/code
+import ../rules/lineup { Flavor }
 
 pub const canvas = "#beach"
 
@@ -39,6 +40,11 @@ pub fn color(tab: BrowserTab, column: F64, row: F64) -> TestColor {
 
 pub fn is_close(color: TestColor, r: Int, g: Int, b: Int) -> Bool {
   (color.r - r).abs() + (color.g - g).abs() + (color.b - b).abs() <= 12
+}
+
+pub fn is_flavor(found: TestColor, flavor: Flavor) -> Bool {
+  rgb = "{flavor.color}"[1..].parse_digits(16) else panic("that's no color")
+  is_close(found, rgb >> 16, (rgb >> 8) & 255, rgb & 255)
 }
 
 pub fn count(tab: BrowserTab) -> List<Text> { tab.texts(css(".count li")) }
