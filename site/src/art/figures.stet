@@ -1,11 +1,24 @@
-// The sunbathers and the carts.
+// The sunbathers and the carts. Each part of a cart has a test for whether a place is on it, which
+// measures from the same origin as the pen.
 import browser
 import math { pi, tau }
 import ../rules/grid { Point }
 import ../rules/lineup { Flavor }
-import ./scenery { disc, ink, slab }
+import ./scenery { disc, distance_to_line, ink, slab }
 
 const skin_tones: List<Text> = ["#ffdcbd", "#f0bd93", "#d09a6a", "#9b6845", "#6d452c"]
+
+// How far an outline reaches beyond its shape, with a little for the blur of its edge.
+const edge = 1.0
+
+const crown_corners: List<(F64, F64)> = [
+  (-8.0, -33.0), (-10.0, -45.0), (-4.0, -40.0), (0.0, -48.0), (4.0, -40.0), (10.0, -45.0), (8.0, -33.0),
+]
+
+const tag_radius = 13.0
+
+// A tag wears the crown this much lower than a parasol does.
+const crown_drop = 21.0
 
 // The towel has the color of the sunbather's first choice.
 pub fn sunbather(pen: CanvasRenderingContext2D, place: Point, choice: Flavor) {
@@ -55,6 +68,14 @@ pub fn cart(pen: CanvasRenderingContext2D, flavor: Flavor) {
   icebox(pen, flavor)
 }
 
+pub fn is_on_cart(x: F64, y: F64, is_winner: Bool) -> Bool {
+  is_on_pole = x.abs() <= 1.0 and -26.0 <= y <= -8.0
+  is_on_parasol = y <= -19.0 + edge and (x / (22.5 + edge)).hypot((y + 19.0) / (15.0 + edge)) <= 1.0
+  is_on_icebox = max(x.abs() - 10.75, 0.0).hypot(max((y - 0.5).abs() - 5.25, 0.0)) <= 5.25 + edge
+  is_on_wheel = (x.abs() - 10.0).hypot(y - 12.0) <= 4.6
+  is_on_pole or is_on_parasol or is_on_icebox or is_on_wheel or (is_winner and is_on_crown(x, y))
+}
+
 fn icebox(pen: CanvasRenderingContext2D, flavor: Flavor) {
   slab(pen, -16.0, -10.0, 32.0, 21.0, flavor.color)
   pen.stroke()
@@ -95,10 +116,7 @@ fn dome(pen: CanvasRenderingContext2D, half_width: F64, color: Str) {
 // The winner wears this on top of its parasol.
 pub fn crown(pen: CanvasRenderingContext2D) {
   pen.begin_path()
-  for (across, up) in [(-8, 0), (-10, 12), (-4, 7), (0, 15), (4, 7), (10, 12), (8, 0)] {
-    pen.line_to(across, -33 - up)
-  }
-
+  for (x, y) in crown_corners { pen.line_to(x, y) }
   pen.close_path()
   pen.fill_style = "#ffd21f"
   pen.fill()
@@ -107,25 +125,46 @@ pub fn crown(pen: CanvasRenderingContext2D) {
   pen.stroke()
 }
 
+// From inside a shape, a line to the right crosses an odd number of its sides.
+fn is_on_crown(x: F64, y: F64) -> Bool {
+  var is_inside = false
+  for at, from in crown_corners {
+    to = crown_corners[(at + 1) % crown_corners.size]
+    (across, down) = (to.0 - from.0, to.1 - from.1)
+    if distance_to_line(x - from.0, y - from.1, (across, down)) <= edge { return true }
+    if (from.1 > y) != (to.1 > y) and x < from.0 + across * (y - from.1) / down {
+      is_inside = not is_inside
+    }
+  }
+
+  is_inside
+}
+
+pub fn pin_radius(scale: F64) -> F64 { min(9.0 * scale, 12.0) }
+
 // A cart that has a tag is just this, on its spot. Pins on neighboring spots never overlap.
 pub fn pin(pen: CanvasRenderingContext2D, flavor: Flavor, x: F64, y: F64, scale: F64) {
-  radius = min(9.0 * scale, 12.0)
+  radius = pin_radius(scale)
   disc(pen, x, y, radius, "#ffffff")
   disc(pen, x, y, radius - 2.0, flavor.color)
 }
 
 // The tag is centered on the pen's origin.
 pub fn tag(pen: CanvasRenderingContext2D, flavor: Flavor, is_winner: Bool) {
-  disc(pen, 0.0, 0.0, 13.0, flavor.color)
+  disc(pen, 0.0, 0.0, tag_radius, flavor.color)
   pen.stroke_style = ink
   pen.line_width = 1.5
   pen.line_join = :round
   pen.stroke()
   initial(pen, flavor, 0.0, 17)
   if is_winner {
-    pen.translate(0, 21)
+    pen.translate(0, crown_drop)
     crown(pen)
   }
+}
+
+pub fn is_on_tag(x: F64, y: F64, is_winner: Bool) -> Bool {
+  x.hypot(y) <= tag_radius + edge or (is_winner and is_on_crown(x, y - crown_drop))
 }
 
 // The initial tells carts apart for anyone who can't tell their colors apart.

@@ -2,7 +2,9 @@ import test_tabs { BrowserTab, TestColor }
 import ../rules/helpers { Near, cart, group, lineup_from, lineup_of, spot }
 import ../rules/scenes { Scene }
 import ../rules/trial { Trial }
-import ../views/driving { Device, color, drag, headline, is_close, is_flavor, open_beach, saved_beach }
+import ../views/driving {
+  Device, color, drag, headline, is_close, is_flavor, open_beach, saved_beach,
+}
 
 // Whether a point is under a whole cart, by the sizes that it's drawn at.
 fn is_under_cart(x: F64, y: F64, origin: Point, is_winner: Bool, scale: F64) -> Bool {

@@ -5,7 +5,10 @@ import ../rules/crowd { brush_radius }
 import ../rules/lineup { Cart }
 import ../rules/grid { Point, Spot, spot_size, squared_distance }
 import ./huddle { Tag }
-import ./scenery { disc, ink }
+import ./scenery { disc, distance_to_line, ink }
+
+const leader_thickness = 1.2
+const halo = 3.0
 
 // Frames the spot where the cart that's being carried would come down.
 pub fn landing(pen: CanvasRenderingContext2D, spot: Spot) {
@@ -41,7 +44,12 @@ pub fn leader(pen: CanvasRenderingContext2D, x: F64, y: F64, tag: Tag, scale: F6
   pen.begin_path()
   pen.move_to(x, y)
   pen.line_to(x + tag.offset().0, y + tag.offset().1)
-  haloed_stroke(pen, ink, 1.2 * scale)
+  haloed_stroke(pen, ink, leader_thickness * scale)
+}
+
+// The place is measured from the pin.
+pub fn is_on_leader(x: F64, y: F64, tag: Tag, scale: F64) -> Bool {
+  distance_to_line(x, y, tag.offset()) <= (leader_thickness * scale + halo) / 2.0
 }
 
 pub fn brush(pen: CanvasRenderingContext2D, at: Point) {
@@ -84,7 +92,7 @@ fn haloed_stroke(pen: CanvasRenderingContext2D, color: Str, thickness: F64) {
   pen.line_cap = :round
   pen.line_join = :round
   pen.stroke_style = "#ffffff"
-  pen.line_width = thickness + 3.0
+  pen.line_width = thickness + halo
   pen.stroke()
   pen.stroke_style = color
   pen.line_width = thickness

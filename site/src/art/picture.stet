@@ -6,12 +6,12 @@ import ../rules/crowd
 import ../rules/election { Rule }
 import ../rules/forecast { Forecast }
 import ../rules/grid { Point }
-import ../rules/lineup { Cart, Lineup }
+import ../rules/lineup { Cart, Flavor, Lineup }
 import ./figures
 import ./huddle { Tag }
 import ./map
 import ./marks
-import ./scenery
+import ./scenery { Touch }
 import ./trails { Trails }
 
 // A cart that's being carried is drawn this far up, to show the spot beneath it.
@@ -43,9 +43,9 @@ pub fn sharp_pen(canvas: HTMLCanvasElement, width: F64, height: F64) -> CanvasRe
 
 pub fn Picture.draw(self, canvas: HTMLCanvasElement) {
   pen = sharp_pen(canvas, scenery.width, scenery.height) else return
-  scale = scenery.cart_scale(F64(canvas.client_width))
+  scale = scenery.cart_scale(canvas.get_bounding_client_rect().width)
   middle = crowd.middle(@beach.crowd)
-  tags = huddle.tags(@beach, scale, lifted: if @is_carrying { @forecast?.flavor } else { none })
+  tags = @tags(scale)
   pen.translate(scenery.left, scenery.top)
   scenery.draw(pen)
   if @forecast is some(forecast) { map.draw(pen, forecast, @beach.rule) }
@@ -104,7 +104,7 @@ fn Picture.draw_carts(self, pen: CanvasRenderingContext2D, tags: [Tag], scale: F
   }
 
   winner = @beach.winner()
-  for cart in @beach.lineup.carts.sorted_by(cart => (@is_chosen(cart), cart.spot.row)) {
+  for cart in @back_to_front() {
     tag = tags.first_where(tag => tag.cart == cart)
     pen.save()
     @move_pen_to(pen, cart, tag, scale)
@@ -127,10 +127,55 @@ fn Picture.draw_carts(self, pen: CanvasRenderingContext2D, tags: [Tag], scale: F
   }
 }
 
-fn Picture.move_pen_to(self, pen: CanvasRenderingContext2D, cart: Cart, tag: Tag?, scale: F64) {
+// The cart that's drawn at a place, or the one in front if there are several. This goes through
+// what `draw_carts` draws, from last to first.
+pub fn Picture.cart_at(self, touch: Touch) -> Flavor? {
+  (scale, winner) = (touch.scale, @beach.winner())
+  tags = @tags(scale)
+  for tag in tags {
+    (x, y) = @trails.place_of(tag.cart)
+    if (touch.x - x).hypot(touch.y - y) <= figures.pin_radius(scale) { return tag.cart.flavor }
+  }
+
+  for cart in reverse @back_to_front() {
+    (tag, is_winner) = (tags.first_where(tag => tag.cart == cart), winner == cart.flavor)
+    origin = @origin_of(cart, tag)
+    (x, y) = ((touch.x - origin.0) / scale, (touch.y - origin.1) / scale)
+    is_on_it = if tag is none {
+      figures.is_on_cart(x, y, is_winner)
+    } else {
+      figures.is_on_tag(x, y, is_winner)
+    }
+
+    if is_on_it { return cart.flavor }
+  }
+
+  for tag in reverse tags {
+    (x, y) = @trails.place_of(tag.cart)
+    if marks.is_on_leader(touch.x - x, touch.y - y, tag, scale) { return tag.cart.flavor }
+  }
+
+  none
+}
+
+fn Picture.tags(self, scale: F64) -> List<Tag> {
+  huddle.tags(@beach, scale, lifted: if @is_carrying { @forecast?.flavor } else { none })
+}
+
+fn Picture.back_to_front(self) -> List<Cart> {
+  @beach.lineup.carts.sorted_by(cart => (@is_chosen(cart), cart.spot.row))
+}
+
+// Where a cart is drawn, or its tag if it has one.
+fn Picture.origin_of(self, cart: Cart, tag: Tag?) -> (F64, F64) {
   (x, y) = @trails.place_of(cart)
   (across, down) = tag?.offset() else (0.0, 0.0)
-  pen.translate(x + across, y + down)
+  (x + across, y + down)
+}
+
+fn Picture.move_pen_to(self, pen: CanvasRenderingContext2D, cart: Cart, tag: Tag?, scale: F64) {
+  (x, y) = @origin_of(cart, tag)
+  pen.translate(x, y)
   pen.scale(scale, scale)
 }
 

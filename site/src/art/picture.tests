@@ -198,3 +198,44 @@ test "a cart that's gliding is picked up where it's drawn" {
   drag(tab, :monitor, [place])
   expect headline(tab).starts_with("Cherry would win") and saved_beach(tab) == leapt
 }
+
+// The sand is paler in the clearing round a cart.
+fn is_bare(tab: BrowserTab, column: F64, row: F64) -> Bool {
+  is_sand(tab, column, row) or is_close(color(tab, column, row), 253, 244, 221)
+}
+
+// The outline, the pole, the wheels and a tag's line have no flavor's color. Between them it's
+// sand.
+test "a cart ends where its ink does, whether it's whole or has a tag" {
+  set_time_limit(5m)
+  lineup = lineup_of([cart(:cherry, 10, 10), cart(:mint, each(30, 11), 10)])
+  beach = Beach { crowd: group(1, 2, 22), lineup, rule: :single }
+  tab = open_beach(beach, :monitor)
+  tab.press("escape")
+  picture = Picture {
+    beach,
+    forecast: none,
+    is_carrying: false,
+    brush: none,
+    voter: none,
+    trails: Trails {},
+  }
+
+  figures = [lineup.carts[0].spot.center()] + huddle.tags(beach, 1.0).map(it => it.at)
+  var dice = random.new(3), inked = 0, bare = 0
+  while inked < 30 or bare < 30 {
+    (column, row) = draw_place(edit dice, figures, 1.0)
+    paint = color(tab, column, row)
+    found = picture.cart_at(Touch { x: 24.0 * column + 12.0, y: 24.0 * row + 12.0, scale: 1.0 })
+    if is_close(paint, 0x33, 0x26, 0x1c) {
+      expect found is not none
+      inked += 1
+    } else if bare < 30
+        and [(0.04, 0.0), (-0.04, 0.0), (0.0, 0.04), (0.0, -0.04)].all(((across, down)) => {
+          is_bare(tab, column + across, row + down)
+        }) {
+      expect found is none
+      bare += 1
+    }
+  }
+}

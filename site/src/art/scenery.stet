@@ -13,16 +13,20 @@ pub const height = F64(grid.height) + top + 14.0
 
 pub fn aim_of(event: PointerEvent) -> Aim {
   finger = Finger { x: event.client_x, y: event.client_y, unit: event.width / width }
-  Aim { point: point_under(event), finger: if event.touch { finger } else { none } }
+  Aim { point: touch_of(event).point(), finger: if event.touch { finger } else { none } }
 }
 
-// The point of the sand that's nearest to a pointer on the picture.
-fn point_under(event: PointerEvent) -> grid.Point {
-  scale = width / event.width
-  grid.Point {
-    x: (event.x * scale - left).to_int_clamped(0, grid.width - 1),
-    y: (event.y * scale - top).to_int_clamped(0, grid.height - 1),
-  }
+// Just where a pointer is, even off the grid, and how much larger than life the carts are there.
+pub data Touch { x: F64, y: F64, scale: F64 }
+
+pub fn touch_of(event: PointerEvent) -> Touch {
+  unit = width / event.width
+  Touch { x: event.x * unit - left, y: event.y * unit - top, scale: cart_scale(event.width) }
+}
+
+// The point of the sand that's nearest.
+pub fn Touch.point(self) -> grid.Point {
+  grid.Point { x: @x.to_int_clamped(0, grid.width - 1), y: @y.to_int_clamped(0, grid.height - 1) }
 }
 
 // How much larger than life to make the carts, so that they can be seen and touched on a phone.
@@ -76,6 +80,12 @@ pub fn disc(pen: CanvasRenderingContext2D, x: F64, y: F64, radius: F64, color: S
   pen.arc(x, y, radius, 0, tau)
   pen.fill_style = color
   pen.fill()
+}
+
+// How far a place is from the line that runs from 0, 0 to `end`.
+pub fn distance_to_line(x: F64, y: F64, end: (F64, F64)) -> F64 {
+  share = ((x * end.0 + y * end.1) / max(end.0 * end.0 + end.1 * end.1, 1.0)).clamp(0.0, 1.0)
+  (x - share * end.0).hypot(y - share * end.1)
 }
 
 pub fn slab(pen: CanvasRenderingContext2D, x: F64, y: F64, across: F64, down: F64, color: Str) {

@@ -2,12 +2,14 @@
 // when the pointer lifts, and thrown away if anything interrupts it.
 import random
 import ../art/huddle
+import ../art/scenery { Touch }
 import ../rules/beach { Beach }
 import ../rules/crowd
 import ../rules/drag { Aim, Drag }
 import ../rules/grid { Point, squared_distance }
 import ../rules/lineup { Flavor }
 import ./carts
+import ./display
 import ./editor
 import ./playback
 
@@ -33,7 +35,7 @@ data Gesture { pointer: Int, work: Work }
 
 pub var tool = Tool.move
 pub var position: Point? = none
-var hover_scale = 1.0
+var hover: Touch? = none
 var gesture: Gesture? = none
 var rng = random.new(Random.below(1_000_000))
 
@@ -48,7 +50,7 @@ pub live is_busy = @gesture is not none
 pub live is_carrying = @tool == :move and @is_busy
 
 pub live is_over_cart =
-  @tool == :move and @position is some(at) and cart_near(at, @hover_scale) is not none
+  @tool == :move and not @is_busy and @hover is some(touch) and cart_to_pick_up(touch) is not none
 
 pub live brush = if @tool is :paint | :erase { @position } else { none }
 
@@ -79,11 +81,12 @@ pub fn set_tool(next: Tool) {
   if next != :move { carts.hide_map() }
 }
 
-pub fn press(pointer: Int, at: Aim, cart_scale: F64 = 1.0) {
+// The keyboard's press has no `touch`, and is only for the brush.
+pub fn press(pointer: Int, at: Aim, touch: Touch? = none) {
   if @gesture is not none { return }
   @position = at.point
   match @tool {
-    :move => grab(pointer, at, cart_scale)
+    :move => grab(pointer, at, touch else return)
     :paint | :erase => {
       begin(pointer, :brushing(editor.beach))
       stroke(at.point)
@@ -92,10 +95,10 @@ pub fn press(pointer: Int, at: Aim, cart_scale: F64 = 1.0) {
   }
 }
 
-pub fn move(pointer: Int, to: Aim, cart_scale: F64 = 1.0) {
+pub fn move(pointer: Int, to: Aim, touch: Touch) {
   if @gesture is some(gesture) and gesture.pointer != pointer { return }
   from = @position else to.point
-  (@position, @hover_scale) = (to.point, cart_scale)
+  (@position, @hover) = (to.point, touch)
   if @tool == :move { return carry(to) }
   for at in crowd.dabs_between(from, to.point) { stroke(at) }
 }
@@ -119,7 +122,7 @@ pub fn tap() {
 
 // A gesture's own pointer is followed off the canvas, so one that leaves meanwhile is another.
 pub fn leave() {
-  if not @is_busy { @position = none }
+  if not @is_busy { (@position, @hover) = (none, none) }
 }
 
 pub fn lose(pointer: Int) {
@@ -162,8 +165,8 @@ fn stroke(at: Point) {
 }
 
 // A press on open sand sends the cart whose map is showing there, which is easier than a drag.
-fn grab(pointer: Int, at: Aim, cart_scale: F64) {
-  if cart_near(at.point, cart_scale) is some(flavor) {
+fn grab(pointer: Int, at: Aim, touch: Touch) {
+  if cart_to_pick_up(touch) is some(flavor) {
     carts.pick_up(flavor)
     begin(pointer, :carrying(Drag(editor.beach, flavor, at)))
   } else if carts.is_map_shown {
@@ -176,6 +179,11 @@ fn carry(to: Aim) {
   if edit @gesture is some(held) and edit held.work is :carrying(drag) { drag.carry(to) }
 }
 
+fn cart_to_pick_up(touch: Touch) -> Flavor? {
+  display.picture.cart_at(touch) else cart_near(touch.point(), touch.scale)
+}
+
+// A press needn't be exact, so one that just misses a cart or its tag still counts.
 fn cart_near(at: Point, cart_scale: F64) -> Flavor? {
   if huddle.tag_at(editor.beach, cart_scale, at) is some(flavor) { return flavor }
 

@@ -1,25 +1,13 @@
 // The canvas.
 import browser
-import ../art/picture { Picture }
-import ../art/scenery { aim_of, cart_scale }
-import ../art/trails { Trails }
-import ../state/carts
+import ../art/scenery { aim_of, touch_of }
 import ../state/clicks
+import ../state/display
 import ../state/hand
 import ../state/keys
-import ../state/playback
 import ../words
 
 pub view Stage() {
-  live picture = Picture {
-    beach: hand.shown,
-    forecast: if carts.is_map_shown { carts.forecast } else { none },
-    is_carrying: hand.is_carrying,
-    brush: hand.brush,
-    voter: hand.voter,
-    trails: Trails { moves: playback.race?.moves else [], progress: playback.progress },
-  }
-
   var resizes = 0
   var is_zoomed = false
 
@@ -32,10 +20,10 @@ pub view Stage() {
   }
 
   task paint {
-    restart on @picture, @resizes
+    restart on display.picture, @resizes
 
     await next_draw()
-    @picture.draw(document.element("canvas#beach"))
+    display.picture.draw(document.element("canvas#beach"))
   }
 
   <canvas
@@ -50,10 +38,10 @@ pub view Stage() {
     on.keydown={keys.on_beach(event)}
     on.pointerdown={
       if event.button == 0 and not clicks.is_too_soon(event.time_stamp) {
-        hand.press(event.id, aim_of(event), cart_scale: cart_scale(event.width))
+        hand.press(event.id, aim_of(event), touch: touch_of(event))
       }
     }
-    on.pointermove={hand.move(event.id, aim_of(event), cart_scale: cart_scale(event.width))}
+    on.pointermove={hand.move(event.id, aim_of(event), touch_of(event))}
     on.pointerup={hand.lift(event.id)}
     on.pointercancel={hand.lose(event.id)}
     on.pointerleave={if not event.touch or hand.tool != :ask { hand.leave() }}
