@@ -2,7 +2,7 @@
 import random { Rng }
 import test_tabs { BrowserTab, css, open_tab, wait }
 import ../rules/helpers { cart, group, lineup_of }
-import ../views/driving { canvas, count, opening_count, press }
+import ../views/driving { canvas, click, count, open_on, opening_count, press }
 
 with test_tabs
 
@@ -153,4 +153,81 @@ test "while the page is open, nothing is lost, whether or not the browser can sa
     if step == :reload { is_full = not is_full } else { follow(edit visit, step, edit left) }
     expect count(visit.tab) == left[visit.place]
   }
+}
+
+fn ballots(tab: BrowserTab) -> Int {
+  tab.texts(css(".count header small"))[0].cut(' ').0.to_int() else panic("there's no count")
+}
+
+fn open_chase(browser: Str) -> BrowserTab {
+  tab = open_tab("/", browser: browser)
+  tab.set_frame_rate(5)
+  tab.click("The endless chase")
+  tab
+}
+
+test "a stroke of a whole second outlasts a race in another window, and stops it" {
+  set_time_limit(2m)
+  (racer, painter) = (open_chase("tab"), open_chase("tab"))
+  racer.click("Play")
+  painter.click("Paint")
+  press(painter, 20, 12)
+  wait(1s)
+  painter.pointer_up()
+  painted = count(painter)
+  wait(1s)
+  expect ballots(painter) > 180 and count(painter) == painted and count(racer) == painted
+  expect racer.is_visible("Play")
+  painter.click("Undo")
+  expect ballots(painter) == 180 and count(racer) == count(painter)
+  painter.click("Redo")
+  painter.reload()
+  expect count(painter) == painted and count(racer) == painted
+}
+
+// A real window learns of another's save only when it's next idle, so two saves can cross. These
+// windows are in browsers of their own, and learn nothing until `exchange`.
+data Windows { racer: BrowserTab, painter: BrowserTab, agreed: Map<Text, Text> }
+
+fn saves(tab: BrowserTab) -> Map<Text, Text> {
+  keys = tab.stored_keys(:local).filter(key => key.starts_with("beach."))
+  Map.of(keys, key => (key, tab.stored(:local, key) else ""))
+}
+
+fn changed_keys(from: Map<Text, Text>, to: Map<Text, Text>) -> List<Text> {
+  to.keys().filter(key => from.get(key) != to.get(key)) + from.keys().filter(key => not to.has(key))
+}
+
+// Where both windows have written a key, the later one's write stands.
+fn Windows.exchange(edit self, is_racer_later: Bool = true) {
+  before = copy @agreed
+  for tab in if is_racer_later { [@painter, @racer] } else { [@racer, @painter] } {
+    written = saves(tab)
+    for key in changed_keys(before, written) {
+      if written.get(key) is some(text) {
+        @agreed[key] = text
+      } else {
+        _ = @agreed.swap_remove(key)
+      }
+    }
+  }
+
+  for tab in [@racer, @painter] {
+    for key in changed_keys(saves(tab), @agreed) { tab.store(:local, key, @agreed.get(key)) }
+  }
+}
+
+test "a click's sunbathers stay, even if another window's move is saved just after them" {
+  set_time_limit(2m)
+  (racer, painter) = (open_chase("racer"), open_chase("painter"))
+  var windows = Windows { racer, painter, agreed: saves(racer) }
+  for control in [each("Small steps", "Leaps"), "Play"] { racer.click(control) }
+  windows.exchange()
+  painter.click("Paint")
+  click(painter, 20, 12)
+  painted = count(painter)
+  wait(600ms)
+  windows.exchange()
+  expect ballots(painter) > 180 and count(painter) == painted and count(racer) == painted
+  expect racer.is_visible("Play") and painter.is_enabled("Undo")
 }
