@@ -1,8 +1,10 @@
 // Nothing that someone makes on a beach is lost, whatever they do next.
 import random { Rng }
 import test_tabs { BrowserTab, css, open_tab, wait }
+import ../rules/election { Rule }
 import ../rules/helpers { cart, group, lineup_of }
-import ../views/driving { canvas, click, count, open_on, opening_count, press }
+import ../views/comparing { click_skip, click_watch, compare }
+import ../views/driving { canvas, click, count, opening_count, press }
 
 with test_tabs
 
@@ -230,4 +232,61 @@ test "a click's sunbathers stay, even if another window's move is saved just aft
   windows.exchange()
   expect ballots(painter) > 180 and count(painter) == painted and count(racer) == painted
   expect racer.is_visible("Play") and painter.is_enabled("Undo")
+}
+
+// Each of the ways in which carts move by themselves.
+fn go_on_racing(tab: BrowserTab, edit dice: Rng) {
+  match dice.below(6) {
+    0..=2 => if tab.is_visible("Play") { tab.press("p") } else { wait(400ms) }
+    3 => tab.press("n")
+    way => {
+      compare(tab)
+      rule = Rule.all[dice.below(3)]
+      if way == 4 { click_skip(tab, rule) } else { click_watch(tab, rule) }
+      wait(600ms)
+    }
+  }
+}
+
+test "however a race's saves fall among another window's strokes, every stroke is kept" {
+  set_time_limit(5m)
+  var dice = random.new(each(1..=3))
+  (racer, painter) =
+    (open_tab(link_with(2), browser: "racer"), open_tab(link_with(2), browser: "painter"))
+  for tab in [racer, painter] { tab.set_frame_rate(5) }
+  var windows = Windows { racer, painter, agreed: saves(racer) }
+  for round in 0..4 {
+    // The eraser goes where the brush has just been.
+    before = ballots(painter)
+    painter.click(if round % 2 == 0 { "Paint" } else { "Erase" })
+    press(painter, 10 + 10 * (round / 2), 15)
+    for _ in 0..dice.below(3) {
+      go_on_racing(racer, edit dice)
+      if dice.below(3) > 0 { windows.exchange() }
+    }
+
+    painter.pointer_up()
+    left = count(painter)
+    expect ballots(painter) != before
+    if dice.below(3) > 0 { go_on_racing(racer, edit dice) }
+    windows.exchange(is_racer_later: dice.below(3) > 0)
+    expect count(painter) == left and count(racer) == left and racer.is_visible("Play")
+    painter.click("Undo")
+    expect ballots(painter) == before
+    painter.click("Redo")
+    windows.exchange()
+    [racer, painter][round % 2].reload()
+    expect count(painter) == left and count(racer) == left
+  }
+}
+
+test "a change by hand in another window still throws away a stroke, even in mid-race" {
+  set_time_limit(2m)
+  (racer, painter) = (open_chase("tab"), open_chase("tab"))
+  painter.click("Paint")
+  racer.click("One move")
+  press(painter, 20, 12)
+  racer.click(each("Rewind", "Undo", "Runoff", "Send Mint home"))
+  painter.pointer_up()
+  expect ballots(painter) == 180 and count(painter) == count(racer)
 }
