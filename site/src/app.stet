@@ -7,6 +7,7 @@ import ./state/comparison
 import ./state/editor
 import ./state/keys
 import ./state/playback
+import ./state/shelf
 import ./views/caption { Caption }
 import ./views/compare { CompareButton, Comparison }
 import ./views/count { Count }
@@ -20,6 +21,9 @@ import ./views/transport { Transport }
 
 // Nothing but a turn, or a trial that's made of turns, can pass a change off as a cart's own move.
 claim never uses editor.follow_race except [playback.take_turn, playback.follow_trial]
+
+// A race may not have heard of another window's painting, so only a change by hand saves a crowd.
+claim never uses shelf.save_beach except [editor.change, editor.go_back, editor.go_forward]
 
 // Starting over never takes away painting or erasing without a yes.
 claim before editor.start_over() { not editor.is_crowd_edited or dialog.confirm returned true }
