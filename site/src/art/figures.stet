@@ -12,7 +12,8 @@ const skin_tones: List<Text> = ["#ffdcbd", "#f0bd93", "#d09a6a", "#9b6845", "#6d
 const edge = 1.0
 
 const crown_corners: List<(F64, F64)> = [
-  (-8.0, -33.0), (-10.0, -45.0), (-4.0, -40.0), (0.0, -48.0), (4.0, -40.0), (10.0, -45.0), (8.0, -33.0),
+  (-8.0, -33.0), (-10.0, -45.0), (-4.0, -40.0), (0.0, -48.0), (4.0, -40.0), (10.0, -45.0),
+  (8.0, -33.0),
 ]
 
 const tag_radius = 13.0

@@ -1,20 +1,17 @@
 // Watching a race from a comparison, or skipping to its end.
 import test_tabs { BrowserTab, css, open_tab, wait }
-import ../rules/code
 import ../rules/helpers { spot }
 import ../rules/scenes { Scene }
 import ../views/comparing {
   click_skip, click_watch, compare, findings, in_heat, is_comparing, open_scene, scatter_findings,
   summary,
 }
-import ../views/driving { canvas, click_in_dialog, count, headline, open_on }
+import ../views/driving { canvas, click_in_dialog, count, headline, open_on, saved_scene }
 import ../words
 
 with test_tabs
 
-fn saved(tab: BrowserTab, scene: Scene) -> Beach {
-  code.parse(tab.stored(:local, "beach.{scene.name}") else "") else scene.beach()
-}
+fn saved(tab: BrowserTab, scene: Scene) -> Beach { saved_scene(tab, scene.name) else scene.beach() }
 
 test "a race that was skipped can be compared again, played on, and taken back by one Undo" {
   set_time_limit(2m)

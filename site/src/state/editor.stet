@@ -52,7 +52,10 @@ fn catch_up() {
   if latest == @beach { return }
   ask_to_start_over.stop()
   comparison.close()
-  hand.cancel()
+
+  // A stroke goes on through a race's moves, and stops that race when it's saved.
+  is_just_a_move = latest.crowd == @beach.crowd and shelf.last_move(@scene) == latest
+  if not (is_just_a_move and hand.is_brushing) { hand.cancel() }
   playback.forget()
   @history.clear()
   @beach = latest
@@ -99,7 +102,7 @@ pub fn start_over() {
 pub fn follow_race(take next: Beach, is_new_step: Bool = false) {
   before = replace(edit @beach, next)
   if is_new_step { @history.record(before) }
-  save()
+  if not shelf.save_move(@scene, @beach) { warn() }
 }
 
 pub fn go_back() {
@@ -118,7 +121,11 @@ fn after_jump() {
 }
 
 fn save() {
-  if shelf.save_beach(@scene, @beach) or @has_warned { return }
+  if not shelf.save_beach(@scene, @beach) { warn() }
+}
+
+fn warn() {
+  if @has_warned { return }
   @has_warned = true
   toasts.show("This browser can't save your changes. Copy a link to keep them.", kind: :warning)
 }

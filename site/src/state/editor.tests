@@ -2,7 +2,9 @@
 import random { Rng }
 import test_tabs { BrowserTab, css, open_tab, wait }
 import ../rules/code
-import ../views/driving { click, click_in_dialog, count, headline, opening_count, press }
+import ../views/driving {
+  click, click_in_dialog, count, headline, opening_count, press, saved_scene,
+}
 
 with test_tabs
 
@@ -62,8 +64,7 @@ test "there's no question if only the carts and the rule have changed" {
 const link = code.write(Scene.spoiler.beach())
 
 fn saved(tab: BrowserTab, scene: Scene, first: Beach) -> Beach {
-  name = if scene == :shared { "beach.shared.{link}" } else { "beach.{scene.name}" }
-  code.parse(tab.stored(:local, name) else "") else first
+  saved_scene(tab, if scene == :shared { "shared.{link}" } else { "{scene.name}" }) else first
 }
 
 // The caption and Rewind stand for the trails, since they're all drawn from the race.

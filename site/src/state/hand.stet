@@ -4,7 +4,7 @@ import random
 import ../art/huddle
 import ../art/scenery { Touch }
 import ../rules/beach { Beach }
-import ../rules/crowd
+import ../rules/crowd { Crowd }
 import ../rules/drag { Aim, Drag }
 import ../rules/grid { Point, squared_distance }
 import ../rules/lineup { Flavor }
@@ -30,7 +30,7 @@ pub table Tool | label: Str {
   ask          | "Ask"
 }
 
-type Work = carrying(Drag) | brushing(Beach)
+type Work = carrying(Drag) | brushing(Crowd)
 data Gesture { pointer: Int, work: Work }
 
 pub var tool = Tool.move
@@ -42,12 +42,13 @@ var rng = random.new(Random.below(1_000_000))
 // The beach as it would be if the gesture ended now.
 pub live shown = match @gesture?.work {
   some(:carrying(drag)) => drag.draft
-  some(:brushing(draft)) => draft
+  some(:brushing(draft)) => Beach { ..editor.beach, crowd: draft }
   none => editor.beach
 }
 
 pub live is_busy = @gesture is not none
 pub live is_carrying = @tool == :move and @is_busy
+pub live is_brushing = @gesture?.work is some(:brushing(_))
 
 pub live is_over_cart =
   @tool == :move and not @is_busy and @hover is some(touch) and cart_to_pick_up(touch) is not none
@@ -61,13 +62,10 @@ pub live voter = if @tool == :ask and @position is some(at) {
   none
 }
 
-// Whatever else happens during a gesture, keeping its draft can't undo that, and the cart that's
-// being carried is the one whose map is showing.
-tested claim match @gesture?.work {
-  some(:carrying(drag)) =>
-    drag.start == editor.beach and drag.flavor == carts.chosen and carts.is_map_shown
-  some(:brushing(draft)) => draft.lineup == editor.beach.lineup and draft.rule == editor.beach.rule
-  none => true
+// Whatever else happens during a drag, keeping its draft can't undo that, and the cart that's being
+// carried is the one whose map is showing.
+tested claim if @gesture?.work is some(:carrying(drag)) {
+  drag.start == editor.beach and drag.flavor == carts.chosen and carts.is_map_shown
 }
 
 tested claim not (@is_busy and playback.is_playing)
@@ -88,7 +86,7 @@ pub fn press(pointer: Int, at: Aim, touch: Touch? = none) {
   match @tool {
     :move => grab(pointer, at, touch else return)
     :paint | :erase => {
-      begin(pointer, :brushing(editor.beach))
+      begin(pointer, :brushing(editor.beach.crowd))
       stroke(at.point)
     }
     :ask => return
@@ -148,7 +146,7 @@ task keep_painting {
   }
 }
 
-// The carts have to stand still, or the draft would be out of date when it's kept.
+// The carts have to stand still, or a drag's draft would be out of date when it's kept.
 fn begin(pointer: Int, take work: Work) {
   playback.pause()
   @gesture = Gesture { pointer, work }
@@ -157,9 +155,9 @@ fn begin(pointer: Int, take work: Work) {
 fn stroke(at: Point) {
   if edit @gesture is some(held) and edit held.work is :brushing(draft) {
     if @tool == :paint {
-      crowd.dab(edit draft.crowd, at, edit @rng)
+      crowd.dab(edit draft, at, edit @rng)
     } else {
-      crowd.rub_out(edit draft.crowd, at)
+      crowd.rub_out(edit draft, at)
     }
   }
 }

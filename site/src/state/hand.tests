@@ -2,12 +2,11 @@
 import math { tau }
 import random
 import test_tabs { BrowserTab }
-import ../rules/code
 import ../rules/helpers { cart, group, lineup_of, spot }
 import ../rules/grid { Spot }
 import ../views/driving {
   Device, color, count, drag, headline, hold, is_close, let_go, open_beach, open_on, opening_count,
-  pixel, saved_beach,
+  pixel, saved_beach, saved_scene,
 }
 
 with test_tabs
@@ -62,7 +61,7 @@ test "a cart comes down on the spot under the pointer, right up to that spot's c
 fn pixels_per_spot(tab: BrowserTab) -> F64 { pixel(tab, 1.0, 0.0).0 - pixel(tab, 0.0, 0.0).0 }
 
 fn in_first_scene(tab: BrowserTab, flavor: Flavor) -> Spot? {
-  (try code.parse(try tab.stored(:local, "beach.three_winners"))).lineup.spot_of(flavor)
+  (try saved_scene(tab, "three_winners")).lineup.spot_of(flavor)
 }
 
 test "on a phone, a tap on a parasol that slips 7 pixels shows the map, and moves nothing" {
@@ -164,8 +163,7 @@ test "on a phone, a press on a parasol picks up its own cart, and not the one be
   drag(tab, :large_phone, [above(22.0, 14.0, 46.0)])
   expect headline(tab).starts_with("Orange") and tab.is_disabled("Undo")
   drag(tab, :large_phone, [above(18.0, 14.0, 44.0), (10.0, 20.0)])
-  saved = code.parse(tab.stored(:local, "beach.scatter") else "")
-  expect saved?.lineup.spot_of(:plum) == spot(10, 20)
+  expect saved_scene(tab, "scatter")?.lineup.spot_of(:plum) == spot(10, 20)
   expect count(tab) == [
     "Mint 58 votes", "Plum 56 votes", "Orange 49 votes", "Blueberry 46 votes", "Cherry 32 votes",
   ]

@@ -55,6 +55,8 @@ pub fn rewind() {
 
 // Puts a trial's race on the beach, paused where it has got to.
 pub fn take_over(trial: Trial) {
+  claim never uses editor.change
+
   forget()
   clear_the_sand()
   follow_trial(trial)

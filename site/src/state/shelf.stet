@@ -24,13 +24,42 @@ pub fn original(scene: Scene) -> Beach {
 
 // A scene as it was left.
 pub fn latest(scene: Scene) -> Beach {
-  name = key_of(scene)
-  @unsaved.get(name) else code.parse(Storage.get(:local, name) else "") else original(scene)
+  after_race(load(key_of(scene)) else original(scene), last_move(scene))
 }
 
-// Returns false if the browser has no room.
+// A browser has no lock on its storage, so a race may save a move just after another window has
+// saved a new crowd. That's why moves have a key of their own, and such a late one counts for
+// nothing.
+fn after_race(by_hand: Beach, raced: Beach?) -> Beach {
+  claim result.crowd == by_hand.crowd
+  claim if raced?.crowd == by_hand.crowd { result == raced } else { result == by_hand }
+
+  if raced is some(beach) and beach.crowd == by_hand.crowd { beach } else { by_hand }
+}
+
+// The beach after a race's latest move, unless it's been changed by hand since.
+pub fn last_move(scene: Scene) -> Beach? { load(race_key_of(scene)) }
+
+// These two return false if the browser has no room.
+pub fn save_move(scene: Scene, beach: Beach) -> Bool { store(race_key_of(scene), beach) }
+
 pub fn save_beach(scene: Scene, beach: Beach) -> Bool {
-  name = key_of(scene)
+  race_key = race_key_of(scene)
+  if not store(key_of(scene), beach) {
+    // The race's move stays saved for a reload, but mustn't come back before then.
+    @unsaved[race_key] = beach
+    return false
+  }
+
+  _ = @unsaved.swap_remove(race_key)
+  Storage.set(:local, race_key, none)
+}
+
+fn load(name: Str) -> Beach? {
+  @unsaved.get(name) else code.parse(try Storage.get(:local, name))
+}
+
+fn store(name: Str, beach: Beach) -> Bool {
   is_saved = Storage.set(:local, name, code.write(beach))
   if is_saved { _ = @unsaved.swap_remove(name) } else { @unsaved[name] = beach }
   is_saved
@@ -40,6 +69,8 @@ pub fn save_beach(scene: Scene, beach: Beach) -> Bool {
 fn key_of(scene: Scene) -> Text {
   if scene == :shared { "beach.shared.{@link}" } else { "beach.{scene.name}" }
 }
+
+fn race_key_of(scene: Scene) -> Text { "{key_of(scene)}.race" }
 
 pub fn last_scene() -> Scene { Scene.from_name(recall("scene")) else :three_winners }
 

@@ -290,3 +290,19 @@ test "a change by hand in another window still throws away a stroke, even in mid
   painter.pointer_up()
   expect ballots(painter) == 180 and count(painter) == count(racer)
 }
+
+test "a race's moves are kept, and so is a change by hand after them, even with no room to save" {
+  set_time_limit(2m)
+  tab = open_chase("tab")
+  tab.click("One move")
+  moved = count(tab)
+  tab.reload()
+  expect count(tab) == moved and tab.is_enabled("Start this scene over")
+  tab.set_storage_full(each(false, true))
+  for control in ["Send Mint home", "One move", "Runoff"] {
+    tab.click(control)
+    left = count(tab)
+    for scene in ["The spoiler", "The endless chase"] { tab.click(scene) }
+    expect count(tab) == left
+  }
+}

@@ -24,7 +24,9 @@ pub fn in_heat(rule: Rule, selector: Str) -> Text {
 
 pub fn click_watch(tab: BrowserTab, rule: Rule) { tab.click(in_heat(rule, "button:first-child")) }
 
-pub fn click_skip(tab: BrowserTab, rule: Rule) { click_in_dialog(tab, in_heat(rule, "button:last-child")) }
+pub fn click_skip(tab: BrowserTab, rule: Rule) {
+  click_in_dialog(tab, in_heat(rule, "button:last-child"))
+}
 
 pub fn summary(tab: BrowserTab) -> List<Text> { tab.texts(css(".summary p")) }
 

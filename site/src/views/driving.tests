@@ -76,10 +76,16 @@ pub fn open_beach(beach: Beach, device: Device) -> BrowserTab {
   open_on(device, "/#beach={code.write(beach)}")
 }
 
+// What's saved of a scene, where a race's move comes before the last change by hand.
+pub fn saved_scene(tab: BrowserTab, name: Str) -> Beach? {
+  text = try (tab.stored(:local, "beach.{name}.race") else tab.stored(:local, "beach.{name}"))
+  code.parse(text) else panic("the save is damaged")
+}
+
 // The beach that `open_beach` opened, as it is now.
 pub fn saved_beach(tab: BrowserTab) -> Beach {
   link = tab.stored(:local, "beach.shared") else panic("no link was opened")
-  code.parse(tab.stored(:local, "beach.shared.{link}") else link) else panic("the save is damaged")
+  saved_scene(tab, "shared.{link}") else code.parse(link) else panic("the link is damaged")
 }
 
 // Presses at the first place and goes by way of the rest, with a finger if the device has no mouse.

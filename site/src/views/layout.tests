@@ -1,10 +1,9 @@
 // What can be seen and reached on a small screen.
 import random
 import test_tabs { BoundingBox, BrowserTab, becomes_true, css, open_blank_tab, wait }
-import ../rules/code
 import ../rules/helpers { spot }
 import ./comparing { compare, in_heat }
-import ./driving { canvas, count, drag, headline, opening_count }
+import ./driving { canvas, count, drag, headline, opening_count, saved_scene }
 
 with test_tabs
 
@@ -70,8 +69,7 @@ test "on a phone held sideways, swipes reach the count and Rewind after a skip" 
   expect count(tab)[0] == "Blueberry 499 points"
   screen.swipe_to("Rewind")
   tab.tap("Rewind")
-  saved = code.parse(tab.stored(:local, "beach.scatter") else "")
-  expect saved?.lineup.spot_of(:blueberry) == spot(17, 11)
+  expect saved_scene(tab, "scatter")?.lineup.spot_of(:blueberry) == spot(17, 11)
 }
 
 test "on a phone held sideways, swipes reach Pause while a race is watched" {
