@@ -3,7 +3,7 @@ import random
 import test_tabs { BoundingBox, BrowserTab, becomes_true, css, open_blank_tab, wait }
 import ../rules/helpers { spot }
 import ./comparing { compare, in_heat }
-import ./driving { canvas, count, drag, headline, opening_count, saved_scene }
+import ./driving { open_on, canvas, count, drag, headline, opening_count, saved_scene }
 
 with test_tabs
 
@@ -125,4 +125,18 @@ test "while the page is zoomed in, the sand leaves two fingers to the browser" {
   expect becomes_true(1s, () => tab.count(css("#beach.zoomed")) == 1)
   for finger in [1, 2] { tab.finger_up(finger: finger) }
   expect becomes_true(1s, () => tab.count(css("#beach.zoomed")) == 0)
+}
+
+const link = "/#beach=020m000300fa01fk02fu3c745k7s449c74a42kas4sbk6ccc"
+
+test "on a phone, a link opens with all of its tab in view" {
+  expect touch_screen(390, 844, link).shows_all_of("Shared with you")
+}
+
+test "in a narrow window, a mouse can open Your beach" {
+  tab = open_on(:laptop, "/")
+  tab.resize(600, 700)
+  expect Screen { tab, width: 600.0, height: 700.0 }.shows_all_of("Your beach")
+  tab.click("Your beach")
+  expect tab.is_visible("0 ballots")
 }
