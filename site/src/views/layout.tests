@@ -1,6 +1,6 @@
 // What can be seen and reached on a small screen.
 import random
-import test_tabs { BoundingBox, BrowserTab, becomes_true, css, open_blank_tab, wait }
+import test_tabs { BoundingBox, BrowserTab, becomes_true, css, open_blank_tab, role, wait }
 import ../rules/helpers { spot }
 import ./comparing { compare, in_heat }
 import ./driving { open_on, canvas, count, drag, headline, opening_count, saved_scene }
@@ -139,4 +139,24 @@ test "in a narrow window, a mouse can open Your beach" {
   expect Screen { tab, width: 600.0, height: 700.0 }.shows_all_of("Your beach")
   tab.click("Your beach")
   expect tab.is_visible("0 ballots")
+}
+
+test "at any width, every scene's tab is in view, and none covers another" {
+  set_time_limit(2m)
+  tab = if each(false, true) { touch_screen(390, 844, link).tab } else { open_on(:laptop, link) }
+  for width in 320..=1200 by 55 {
+    tab.resize(width, 700)
+    (row, boxes) = (tab.bounding_box(css(".scenes")), tab.bounding_boxes(role(:tab)))
+    expect boxes.size == 7 and not tab.overflows_horizontally(css("html, .scenes"))
+    for box in boxes {
+      expect box.x >= 0.0
+        and box.x + box.width <= F64(width)
+        and box.y + box.height <= row.y + row.height + 1.0
+      expect boxes.count(other => other.overlaps(BoundingBox {
+        ..box,
+        y: box.y + 1.0,
+        height: box.height - 2.0,
+      })) == 1
+    }
+  }
 }
