@@ -213,7 +213,7 @@ aside header { display: flex; align-items: baseline; justify-content: space-betw
   .masthead { gap: 0.5rem }
   .masthead h1 { font-size: 1.05rem; line-height: 1.15 }
   .masthead p { display: none }
-  .scenes { flex-wrap: nowrap; overflow-x: auto; scrollbar-width: none }
+  .scenes [role="tab"] { min-height: 2.4rem; padding-block: 0; font-size: 0.875rem }
   .story { font-size: 0.9rem }
   .stage { display: grid; grid-template-columns: minmax(0, 1fr); margin-inline: -0.6rem; border-radius: 0 }
   .toolbar { display: contents }
