@@ -1,8 +1,9 @@
 import test_tabs { BrowserTab, becomes_true, css, wait }
-import ../rules/grid { Spot }
-import ../rules/helpers { spot }
+import ../rules/beach { Beach }
+import ../rules/grid { Point, Spot }
+import ../rules/helpers { cart, lineup_of, spot }
 import ../views/comparing { click_skip, compare, findings, summary }
-import ../views/driving { color, count, headline, open_on, saved_beach }
+import ../views/driving { color, count, headline, open_beach, open_on, saved_beach }
 
 with test_tabs
 
@@ -43,6 +44,20 @@ test "a move's caption tells of a tow just if it was one, whatever is chosen aft
   tab = open_link(small_crowd)
   for control in ["Points for rankings", first, "One move", then, "Runoff"] { tab.click(control) }
   expect headline(tab) == caption
+}
+
+test "a caption writes both of its scores with commas" {
+  set_time_limit(2m)
+  crowd = List.filled_by(400, i => Point { x: 12 + 12 * (i % 16), y: 150 + 12 * (i / 16) })
+  lineup = lineup_of([
+    cart(:blueberry, 25, 12), cart(:cherry, 4, 12), cart(:mint, 39, 0), cart(:orange, 39, 24),
+    cart(:plum, 39, 2), cart(:toffee, 39, 22),
+  ])
+
+  tab = open_beach(Beach { crowd, lineup, rule: :points }, :laptop)
+  tab.click("One move")
+  expect headline(tab)
+    == "Move 1: Blueberry was towed. It stays 2nd, and goes from 1,600 to 1,602 points."
 }
 
 // A search of random beaches found this one, with six sunbathers and six carts in a runoff.
