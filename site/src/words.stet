@@ -84,7 +84,7 @@ fn gain(move: Move) -> Text {
     return "{opening} climbs from {ordinal(before.place)} to {ordinal(after.place)}"
   }
 
-  "{opening} stays {ordinal(after.place)}, and goes from {before.score} to {score(move.rule, after.score)}"
+  "{opening} stays {ordinal(after.place)}, and goes from {before.score.with_commas()} to {score(move.rule, after.score)}"
 }
 
 fn ordinal(place: Int) -> Text {
