@@ -37,7 +37,7 @@ fn after_race(by_hand: Beach, raced: Beach?) -> Beach {
   if raced is some(beach) and beach.crowd == by_hand.crowd { beach } else { by_hand }
 }
 
-// The beach after a race's latest move, unless it's been changed by hand since.
+// The beach as a race last saved it. A change by hand clears this.
 pub fn last_move(scene: Scene) -> Beach? { load(race_key_of(scene)) }
 
 // These two return false if the browser has no room.

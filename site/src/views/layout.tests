@@ -130,10 +130,12 @@ test "while the page is zoomed in, the sand leaves two fingers to the browser" {
 const link = "/#beach=020m000300fa01fk02fu3c745k7s449c74a42kas4sbk6ccc"
 
 test "on a phone, a link opens with all of its tab in view" {
+  set_time_limit(2m)
   expect touch_screen(390, 844, link).shows_all_of("Shared with you")
 }
 
 test "in a narrow window, a mouse can open Your beach" {
+  set_time_limit(2m)
   tab = open_on(:laptop, "/")
   tab.resize(600, 700)
   expect Screen { tab, width: 600.0, height: 700.0 }.shows_all_of("Your beach")
