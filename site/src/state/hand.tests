@@ -1,12 +1,12 @@
-// Where a cart comes down, for drags that are too short or too near an edge to be obvious.
+// What a press does, and where a cart comes down after a drag that's short or near an edge.
 import math { tau }
 import random
-import test_tabs { BrowserTab }
+import test_tabs { BrowserTab, css }
 import ../rules/helpers { cart, group, lineup_of, spot }
 import ../rules/grid { Spot }
 import ../views/driving {
-  Device, color, count, drag, headline, hold, is_close, let_go, open_beach, open_on, opening_count,
-  pixel, saved_beach, saved_scene,
+  Device, canvas, color, count, drag, headline, hold, is_close, let_go, open_beach, open_on,
+  opening_count, pixel, point, saved_beach, saved_scene,
 }
 
 with test_tabs
@@ -167,4 +167,78 @@ test "on a phone, a press on a parasol picks up its own cart, and not the one be
   expect count(tab) == [
     "Mint 58 votes", "Plum 56 votes", "Orange 49 votes", "Blueberry 46 votes", "Cherry 32 votes",
   ]
+}
+
+// Cherry is on 31, 14. The place is this many units from its center.
+fn click_by_cherry(across: F64, down: F64) -> BrowserTab {
+  tab = open_on(:laptop, "/")
+  tab.click("Pick up Mint")
+  drag(tab, :laptop, [(31.0 + across / 24.0, 14.0 + down / 24.0)])
+  tab
+}
+
+test "a click that just misses a cart picks it up, and moves nothing" {
+  set_time_limit(2m)
+  (across, down) = each((27.0, 0.0), (0.0, 20.0))
+  tab = click_by_cherry(across, down)
+  expect headline(tab).starts_with("Cherry would win")
+  expect count(tab) == opening_count and tab.is_disabled("Undo")
+}
+
+test "a click that's a little farther off sends the cart that's picked up there" {
+  set_time_limit(2m)
+  (across, down, landing) =
+    each((32.0, 0.0, spot(32, 14)), (0.0, 25.0, spot(31, 15)), (0.0, -42.0, spot(31, 12)))
+  tab = click_by_cherry(across, down)
+  expect in_first_scene(tab, :mint) == landing
+  if across > 0.0 {
+    expect count(tab) == ["Blueberry 93 votes", "Cherry 49 votes", "Mint 47 votes"]
+  }
+}
+
+test "a click on the sea sends the cart that's picked up to the top row" {
+  set_time_limit(2m)
+  tab = open_on(:laptop, "/")
+  tab.click("Pick up Mint")
+  drag(tab, :laptop, [(20.0, -2.0)])
+  expect in_first_scene(tab, :mint) == spot(20, 0)
+  expect count(tab) == ["Cherry 84 votes", "Blueberry 83 votes", "Mint 22 votes"]
+}
+
+// The style sheet gives each of the canvas's classes its cursor.
+fn cursor(tab: BrowserTab) -> Text { tab.attribute(css(canvas), "class") else "" }
+
+fn point_at_crown(tab: BrowserTab) {
+  (x, y) = pixel(tab, 8.0, 13.0 - 40.0 / 24.0)
+  tab.point_at(css(canvas), x, y)
+}
+
+test "the cursor is an open hand over a cart, a closed one on it, and a crosshair for the brush" {
+  set_time_limit(2m)
+  tab = open_on(:laptop, "/")
+  point(tab, 14, 20)
+  expect cursor(tab) == ""
+  point_at_crown(tab)
+  expect cursor(tab) == "grabbable"
+  tab.pointer_down()
+  expect cursor(tab) == "carrying"
+  tab.pointer_up()
+  tab.click("Paint")
+  point_at_crown(tab)
+  expect cursor(tab) == "aiming"
+}
+
+test "the arrows take the brush from under the mouse, and leave the mouse's cursor as it was" {
+  set_time_limit(2m)
+  tab = open_on(:laptop, "/")
+  point(tab, 8, 13)
+  tab.press_in(css(canvas), "a")
+  expect headline(tab) == "1. Blueberry, 2. Mint, 3. Cherry"
+  for _ in 0..14 { tab.press("right") }
+  expect headline(tab).starts_with("1. Mint")
+  tab.press("m")
+  expect cursor(tab) == "grabbable"
+  tab.press("a")
+  point(tab, 38, 14)
+  expect headline(tab) == "1. Cherry, 2. Mint, 3. Blueberry"
 }
