@@ -7,11 +7,12 @@ import ../rules/election { Rule }
 import ../rules/forecast { Forecast }
 import ../rules/grid { Point }
 import ../rules/lineup { Cart, Flavor, Lineup }
+import ../rules/pointer { Pointer }
 import ./figures
 import ./huddle { Tag }
 import ./map
 import ./marks
-import ./scenery { Touch }
+import ./scenery
 import ./trails { Trails }
 
 // A cart that's being carried is drawn this far up, to show the spot beneath it.
@@ -129,18 +130,18 @@ fn Picture.draw_carts(self, pen: CanvasRenderingContext2D, tags: [Tag], scale: F
 
 // The cart that's drawn at a place, or the one in front if there are several. This goes through
 // what `draw_carts` draws, from last to first.
-pub fn Picture.cart_at(self, touch: Touch) -> Flavor? {
-  (scale, winner) = (touch.scale, @beach.winner())
+pub fn Picture.cart_at(self, pointer: Pointer) -> Flavor? {
+  (scale, winner) = (pointer.cart_scale, @beach.winner())
   tags = @tags(scale)
   for tag in tags {
     (x, y) = @trails.place_of(tag.cart)
-    if (touch.x - x).hypot(touch.y - y) <= figures.pin_radius(scale) { return tag.cart.flavor }
+    if (pointer.x - x).hypot(pointer.y - y) <= figures.pin_radius(scale) { return tag.cart.flavor }
   }
 
   for cart in reverse @back_to_front() {
     (tag, is_winner) = (tags.first_where(tag => tag.cart == cart), winner == cart.flavor)
     origin = @origin_of(cart, tag)
-    (x, y) = ((touch.x - origin.0) / scale, (touch.y - origin.1) / scale)
+    (x, y) = ((pointer.x - origin.0) / scale, (pointer.y - origin.1) / scale)
     is_on_it = if tag is none {
       figures.is_on_cart(x, y, is_winner)
     } else {
@@ -152,7 +153,7 @@ pub fn Picture.cart_at(self, touch: Touch) -> Flavor? {
 
   for tag in reverse tags {
     (x, y) = @trails.place_of(tag.cart)
-    if marks.is_on_leader(touch.x - x, touch.y - y, tag, scale) { return tag.cart.flavor }
+    if marks.is_on_leader(pointer.x - x, pointer.y - y, tag, scale) { return tag.cart.flavor }
   }
 
   none

@@ -226,7 +226,13 @@ test "a cart ends where its ink does, whether it's whole or has a tag" {
   while inked < 30 or bare < 30 {
     (column, row) = draw_place(edit dice, figures, 1.0)
     paint = color(tab, column, row)
-    found = picture.cart_at(Touch { x: 24.0 * column + 12.0, y: 24.0 * row + 12.0, scale: 1.0 })
+    found = picture.cart_at(Pointer {
+      id: 1,
+      x: 24.0 * column + 12.0,
+      y: 24.0 * row + 12.0,
+      cart_scale: 1.0,
+    })
+
     if is_close(paint, 0x33, 0x26, 0x1c) {
       expect found is not none
       inked += 1

@@ -2,7 +2,6 @@
 import browser
 import math { tau }
 import random
-import ../rules/drag { Aim, Finger }
 import ../rules/grid
 
 // The picture has a margin round the grid, so that a cart on the edge isn't cut off.
@@ -10,24 +9,6 @@ pub const left = 18.0
 pub const top = 58.0
 pub const width = F64(grid.width) + 2.0 * left
 pub const height = F64(grid.height) + top + 14.0
-
-pub fn aim_of(event: PointerEvent) -> Aim {
-  finger = Finger { x: event.client_x, y: event.client_y, unit: event.width / width }
-  Aim { point: touch_of(event).point(), finger: if event.touch { finger } else { none } }
-}
-
-// Just where a pointer is, even off the grid, and how much larger than life the carts are there.
-pub data Touch { x: F64, y: F64, scale: F64 }
-
-pub fn touch_of(event: PointerEvent) -> Touch {
-  unit = width / event.width
-  Touch { x: event.x * unit - left, y: event.y * unit - top, scale: cart_scale(event.width) }
-}
-
-// The point of the sand that's nearest.
-pub fn Touch.point(self) -> grid.Point {
-  grid.Point { x: @x.to_int_clamped(0, grid.width - 1), y: @y.to_int_clamped(0, grid.height - 1) }
-}
 
 // How much larger than life to make the carts, so that they can be seen and touched on a phone.
 pub fn cart_scale(pixels_across: F64) -> F64 { (640.0 / max(pixels_across, 1.0)).clamp(1.0, 1.6) }

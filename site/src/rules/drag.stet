@@ -1,8 +1,9 @@
 // A cart in the hand, from the press that picks it up until it's let go.
 import ./beach { Beach }
 import ./forecast { Forecast, keeps_its_promise }
-import ./grid { Point, squared_distance }
+import ./grid { squared_distance }
 import ./lineup { Flavor }
+import ./pointer { Pointer }
 
 // A hand shakes a little, and that shouldn't move a cart that was only clicked.
 const wobble = 10
@@ -10,18 +11,12 @@ const wobble = 10
 // A finger slips by this many pixels, however small the sand is drawn.
 const slip = 8.0
 
-// Where a finger is in the window, and how long a unit of the sand is there, all in pixels.
-pub data Finger { x: F64, y: F64, unit: F64 }
-
-// Where a pointer is. `point` is the nearest point of the sand, so it stops at the edge.
-pub data Aim { point: Point, finger: Finger? = none }
-
-fn has_left(anchor: Aim, to: Aim) -> Bool {
+fn has_left(anchor: Pointer, to: Pointer) -> Bool {
   if anchor.finger is some(down) and to.finger is some(now) {
     return (now.x - down.x).hypot(now.y - down.y) > max(slip, F64(wobble) * down.unit)
   }
 
-  squared_distance(anchor.point, to.point) > wobble * wobble
+  squared_distance(anchor.point(), to.point()) > wobble * wobble
 }
 
 // `draft` is the beach as it would be if the cart were let go now. `anchor` is where the cart was
@@ -30,12 +25,12 @@ pub type Drag {
   pub readonly start: Beach,
   pub readonly flavor: Flavor,
   pub readonly draft: Beach,
-  anchor: Aim?,
+  anchor: Pointer?,
 }
   // Nothing changes but where this one cart stands.
   claim @draft.lineup.spot_of(@flavor) is some(spot) and @start.dropped(@flavor, spot) == @draft
 
-pub fn Drag.new(start: Beach, flavor: Flavor, anchor: Aim?) -> Drag {
+pub fn Drag.new(start: Beach, flavor: Flavor, anchor: Pointer?) -> Drag {
   require start.lineup.has(flavor)
   claim result.start == start and result.draft == start
   claim result.flavor == flavor and identical(result.anchor, anchor)
@@ -44,14 +39,14 @@ pub fn Drag.new(start: Beach, flavor: Flavor, anchor: Aim?) -> Drag {
 }
 
 // Over a rival's spot, the cart waits on the last free one.
-pub fn Drag.carry(edit self, to: Aim) {
+pub fn Drag.carry(edit self, to: Pointer) {
   spec is_click = old @anchor is some(anchor) and match (anchor.finger, to.finger) {
     (some(down), some(now)) =>
       not ((now.x - down.x).hypot(now.y - down.y) > max(8.0, 10.0 * down.unit))
-    else => squared_distance(anchor.point, to.point) <= 10 * 10
+    else => squared_distance(anchor.point(), to.point()) <= 10 * 10
   }
 
-  spec spot = to.point.spot()
+  spec spot = to.point().spot()
   claim never panics
   claim @start == old @start and @flavor == old @flavor
   claim if is_click {
@@ -70,5 +65,5 @@ pub fn Drag.carry(edit self, to: Aim) {
 
   if @anchor is some(anchor) and not has_left(anchor, to) { return }
   @anchor = none
-  if @start.dropped(@flavor, to.point.spot()) is some(next) { @draft = next }
+  if @start.dropped(@flavor, to.point().spot()) is some(next) { @draft = next }
 }

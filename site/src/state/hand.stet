@@ -2,12 +2,12 @@
 // when the pointer lifts, and thrown away if anything interrupts it.
 import random
 import ../art/huddle
-import ../art/scenery { Touch }
 import ../rules/beach { Beach }
 import ../rules/crowd { Crowd }
-import ../rules/drag { Aim, Drag }
+import ../rules/drag { Drag }
 import ../rules/grid { Point, squared_distance }
 import ../rules/lineup { Flavor }
+import ../rules/pointer { Pointer }
 import ./carts
 import ./display
 import ./editor
@@ -19,8 +19,7 @@ const grab_radius = 30
 // How often a brush that's held still adds sunbathers.
 const dab_interval = 50ms
 
-// The keyboard stands in for a pointer, under a number that no real one has.
-const keyboard = -2
+// The keyboard's brush starts here.
 const center_of_sand = Point { x: grid.width / 2, y: grid.height / 2 }
 
 pub table Tool | label: Str {
@@ -31,13 +30,18 @@ pub table Tool | label: Str {
 }
 
 type Work = carrying(Drag) | brushing(Crowd)
-data Gesture { pointer: Int, work: Work }
+data Gesture { pointer_id: Int, work: Work }
 
 pub var tool = Tool.move
-pub var position: Point? = none
-var hover: Touch? = none
 var gesture: Gesture? = none
 var rng = random.new(Random.below(1_000_000))
+
+// The pointer as it last moved over the sand, which is what the mouse's cursor goes by.
+var hover: Pointer? = none
+
+// Where the hand has been put since then with no move, by a press or by the keyboard.
+var placed: Point? = none
+live position = @placed else @hover?.point()
 
 // The beach as it would be if the gesture ended now.
 pub live shown = match @gesture?.work {
@@ -50,8 +54,10 @@ pub live is_busy = @gesture is not none
 pub live is_carrying = @tool == :move and @is_busy
 pub live is_brushing = @gesture?.work is some(:brushing(_))
 
-pub live is_over_cart =
-  @tool == :move and not @is_busy and @hover is some(touch) and cart_to_pick_up(touch) is not none
+pub live is_over_cart = @tool == :move
+  and not @is_busy
+  and @hover is some(pointer)
+  and cart_to_pick_up(pointer) is not none
 
 pub live brush = if @tool is :paint | :erase { @position } else { none }
 
@@ -79,55 +85,59 @@ pub fn set_tool(next: Tool) {
   if next != :move { carts.hide_map() }
 }
 
-// The keyboard's press has no `touch`, and is only for the brush.
-pub fn press(pointer: Int, at: Aim, touch: Touch? = none) {
-  if @gesture is not none { return }
-  @position = at.point
+pub fn press(pointer: Pointer) {
+  if @is_busy { return }
+  @placed = pointer.point()
   match @tool {
-    :move => grab(pointer, at, touch else return)
+    :move => grab(pointer)
     :paint | :erase => {
       begin(pointer, :brushing(editor.beach.crowd))
-      stroke(at.point)
+      stroke(pointer.point())
     }
     :ask => return
   }
 }
 
-pub fn move(pointer: Int, to: Aim, touch: Touch) {
-  if @gesture is some(gesture) and gesture.pointer != pointer { return }
-  from = @position else to.point
-  (@position, @hover) = (to.point, touch)
-  if @tool == :move { return carry(to) }
-  for at in crowd.dabs_between(from, to.point) { stroke(at) }
+pub fn move(pointer: Pointer) {
+  if @gesture is some(gesture) and gesture.pointer_id != pointer.id { return }
+  from = @position else pointer.point()
+  (@hover, @placed) = (pointer, none)
+  if @tool == :move { return carry(pointer) }
+  for at in crowd.dabs_between(from, pointer.point()) { stroke(at) }
 }
 
-pub fn lift(pointer: Int) {
-  if @gesture?.pointer == pointer { editor.change(@shown) }
-}
-
-// Moves the brush by one spot, for someone who has no pointer.
-pub fn nudge(across: i8, down: i8) {
-  from = (@position else center_of_sand).spot()
-  @position = (from.shifted(across, down) else from).center()
-}
-
-// A press and a release of the brush where it is.
-pub fn tap() {
-  if @tool == :move { return }
-  press(keyboard, Aim { point: @position else center_of_sand })
-  lift(keyboard)
+pub fn lift(pointer_id: Int) {
+  if @gesture?.pointer_id == pointer_id { editor.change(@shown) }
 }
 
 // A gesture's own pointer is followed off the canvas, so one that leaves meanwhile is another.
 pub fn leave() {
-  if not @is_busy { (@position, @hover) = (none, none) }
+  if not @is_busy { (@hover, @placed) = (none, none) }
 }
 
-pub fn lose(pointer: Int) {
-  if @gesture?.pointer == pointer { cancel() }
+pub fn lose(pointer_id: Int) {
+  if @gesture?.pointer_id == pointer_id { cancel() }
 }
 
 pub fn cancel() { @gesture = none }
+
+// An arrow key moves the brush by one spot.
+pub fn nudge(across: i8, down: i8) {
+  from = (@position else center_of_sand).spot()
+  @placed = (from.shifted(across, down) else from).center()
+}
+
+// Enter asks, or uses the brush once. That's over at once, so it needs no gesture.
+pub fn use_in_place() {
+  if @tool == :move or @is_busy { return }
+  at = @position else center_of_sand
+  @placed = at
+  if @tool == :ask { return }
+  playback.pause()
+  var next = editor.beach
+  use_brush(edit next.crowd, at)
+  editor.change(next)
+}
 
 // A button that's let go in another window may never be reported.
 task cancel_on_blur {
@@ -147,38 +157,38 @@ task keep_painting {
 }
 
 // The carts have to stand still, or a drag's draft would be out of date when it's kept.
-fn begin(pointer: Int, take work: Work) {
+fn begin(pointer: Pointer, take work: Work) {
   playback.pause()
-  @gesture = Gesture { pointer, work }
+  @gesture = Gesture { pointer_id: pointer.id, work }
 }
 
 fn stroke(at: Point) {
   if edit @gesture is some(held) and edit held.work is :brushing(draft) {
-    if @tool == :paint {
-      crowd.dab(edit draft, at, edit @rng)
-    } else {
-      crowd.rub_out(edit draft, at)
-    }
+    use_brush(edit draft, at)
   }
+}
+
+fn use_brush(edit draft: Crowd, at: Point) {
+  if @tool == :paint { crowd.dab(edit draft, at, edit @rng) } else { crowd.rub_out(edit draft, at) }
 }
 
 // A press on open sand sends the cart whose map is showing there, which is easier than a drag.
-fn grab(pointer: Int, at: Aim, touch: Touch) {
-  if cart_to_pick_up(touch) is some(flavor) {
+fn grab(pointer: Pointer) {
+  if cart_to_pick_up(pointer) is some(flavor) {
     carts.pick_up(flavor)
-    begin(pointer, :carrying(Drag(editor.beach, flavor, at)))
+    begin(pointer, :carrying(Drag(editor.beach, flavor, pointer)))
   } else if carts.is_map_shown {
     begin(pointer, :carrying(Drag(editor.beach, carts.chosen, none)))
-    carry(at)
+    carry(pointer)
   }
 }
 
-fn carry(to: Aim) {
+fn carry(to: Pointer) {
   if edit @gesture is some(held) and edit held.work is :carrying(drag) { drag.carry(to) }
 }
 
-fn cart_to_pick_up(touch: Touch) -> Flavor? {
-  display.picture.cart_at(touch) else cart_near(touch.point(), touch.scale)
+fn cart_to_pick_up(pointer: Pointer) -> Flavor? {
+  display.picture.cart_at(pointer) else cart_near(pointer.point(), pointer.cart_scale)
 }
 
 // A press needn't be exact, so one that just misses a cart or its tag still counts.

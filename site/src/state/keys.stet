@@ -67,7 +67,7 @@ pub fn on_page(event: KeyEvent) {
 
 // The arrows move the cart that's picked up, or else the brush, and Enter uses the brush.
 pub fn on_beach(event: KeyEvent) {
-  if event.key == "Enter" { return hand.tap() }
+  if event.key == "Enter" { return hand.use_in_place() }
   (across, down) = direction(event) else return
   event.prevent_default()
   if hand.tool == :move {

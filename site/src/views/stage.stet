@@ -1,6 +1,7 @@
 // The canvas.
 import browser
-import ../art/scenery { aim_of, touch_of }
+import ../art/scenery
+import ../rules/pointer { Finger, Pointer }
 import ../state/clicks
 import ../state/display
 import ../state/hand
@@ -38,13 +39,25 @@ pub view Stage() {
     on.keydown={keys.on_beach(event)}
     on.pointerdown={
       if event.button == 0 and not clicks.is_too_soon(event.time_stamp) {
-        hand.press(event.id, aim_of(event), touch: touch_of(event))
+        hand.press(pointer_of(event))
       }
     }
-    on.pointermove={hand.move(event.id, aim_of(event), touch_of(event))}
+    on.pointermove={hand.move(pointer_of(event))}
     on.pointerup={hand.lift(event.id)}
     on.pointercancel={hand.lose(event.id)}
     on.pointerleave={if not event.touch or hand.tool != :ask { hand.leave() }}
     on.mount={observe(element)}
   ></canvas>
+}
+
+fn pointer_of(event: PointerEvent) -> Pointer {
+  units_per_pixel = scenery.width / event.width
+  finger = Finger { x: event.client_x, y: event.client_y, unit: event.width / scenery.width }
+  Pointer {
+    id: event.id,
+    x: event.x * units_per_pixel - scenery.left,
+    y: event.y * units_per_pixel - scenery.top,
+    cart_scale: scenery.cart_scale(event.width),
+    finger: if event.touch { finger } else { none },
+  }
 }
