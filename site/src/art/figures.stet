@@ -1,25 +1,79 @@
-// The sunbathers and the carts. Each part of a cart has a test for whether a place is on it, which
-// measures from the same origin as the pen.
+// The sunbathers and the carts. A cart's parts are given once, as shapes round its origin. What's
+// drawn, what a press finds and the room that's kept in a huddle all come from those.
 import browser
-import math { pi, tau }
 import ../rules/grid { Point }
 import ../rules/lineup { Flavor }
-import ./scenery { disc, distance_to_line, ink, slab }
+import ./scenery { disc, ink }
+import ./shapes { Area, Shape }
 
 const skin_tones: List<Text> = ["#ffdcbd", "#f0bd93", "#d09a6a", "#9b6845", "#6d452c"]
+const gold = "#ffd21f"
 
 // How far an outline reaches beyond its shape, with a little for the blur of its edge.
 const edge = 1.0
 
-const crown_corners: List<(F64, F64)> = [
-  (-8.0, -33.0), (-10.0, -45.0), (-4.0, -40.0), (0.0, -48.0), (4.0, -40.0), (10.0, -45.0),
-  (8.0, -33.0),
-]
+data Part { shape: Shape, is_outlined: Bool = false }
 
-const tag_radius = 13.0
+const pole = Part { shape: :slab(left: -1.0, top: -26.0, across: 2.0, down: 18.0) }
+const parasol = Part { shape: dome(22.5), is_outlined: true }
+
+const icebox = Part {
+  shape: :slab(left: -16.0, top: -10.0, across: 32.0, down: 21.0),
+  is_outlined: true,
+}
+
+const wheels = wheel_discs(4.6).map(shape => Part { shape })
+const hubs = wheel_discs(2.0)
+const cart_parts = wheels + [pole, parasol, icebox]
+
+// The winner wears this on top of its parasol.
+const crown = Part {
+  shape: :polygon([
+    (-8.0, -33.0), (-10.0, -45.0), (-4.0, -40.0), (0.0, -48.0), (4.0, -40.0), (10.0, -45.0),
+    (8.0, -33.0),
+  ]),
+  is_outlined: true,
+}
+
+const tag_disc = Part { shape: :disc(x: 0.0, y: 0.0, radius: 13.0), is_outlined: true }
 
 // A tag wears the crown this much lower than a parasol does.
 const crown_drop = 21.0
+
+// The middle of the letter on an icebox.
+const letter_x = -6.0
+const usual_pin_radius = 9.0
+
+// What each figure takes up around its origin, at its usual size. Any tag has room for the crown.
+pub const cart_area = Area.around(cart_parts.map(part => part.area()))
+pub const crown_area = crown.area()
+pub const tag_area = Area.around([tag_disc.area(), crown_area.lowered(crown_drop)])
+pub const letter_area = Area.square(letter_x, 0.0, 8.0)
+pub const pin_area = Area.square(0.0, 0.0, usual_pin_radius)
+
+// The parasol, or one of its stripes.
+fn dome(half_width: F64) -> Shape { :dome(half_width: half_width, height: 15.0, base: -19.0) }
+
+fn wheel_discs(radius: F64) -> List<Shape> {
+  [:disc(-10.0, 12.0, radius), :disc(10.0, 12.0, radius)]
+}
+
+fn Part.draw(self, pen: CanvasRenderingContext2D, color: Str) {
+  @shape.fill(pen, color)
+  if not @is_outlined { return }
+  pen.stroke_style = ink
+  pen.line_width = 1.5
+  pen.line_join = :round
+  pen.stroke()
+}
+
+fn Part.margin(self) -> F64 {
+  if @is_outlined { edge } else { 0.0 }
+}
+
+fn Part.covers(self, x: F64, y: F64) -> Bool { @shape.covers(x, y, @margin()) }
+
+fn Part.area(self) -> Area { @shape.bounds().grown(@margin()) }
 
 // The towel has the color of the sunbather's first choice.
 pub fn sunbather(pen: CanvasRenderingContext2D, place: Point, choice: Flavor) {
@@ -60,33 +114,21 @@ pub fn clearing(pen: CanvasRenderingContext2D, is_chosen: Bool) {
 }
 
 // The cart's box is centered on the pen's origin.
-pub fn cart(pen: CanvasRenderingContext2D, flavor: Flavor) {
-  pen.stroke_style = ink
-  pen.line_width = 1.5
-  pen.line_join = :round
-  slab(pen, -1.0, -26.0, 2.0, 18.0, ink)
-  parasol(pen, flavor)
-  icebox(pen, flavor)
+pub fn cart(pen: CanvasRenderingContext2D, flavor: Flavor, is_winner: Bool) {
+  pole.draw(pen, ink)
+  parasol.draw(pen, flavor.color)
+  dome(13.5).fill(pen, "#ffffff")
+  dome(4.5).fill(pen, flavor.color)
+  icebox.draw(pen, flavor.color)
+  for wheel in wheels { wheel.draw(pen, ink) }
+  for hub in hubs { hub.fill(pen, "#ffffff") }
+  initial(pen, flavor, letter_x, 15)
+  cone(pen, 7.5, -2.5)
+  if is_winner { crown.draw(pen, gold) }
 }
 
 pub fn is_on_cart(x: F64, y: F64, is_winner: Bool) -> Bool {
-  is_on_pole = x.abs() <= 1.0 and -26.0 <= y <= -8.0
-  is_on_parasol = y <= -19.0 + edge and (x / (22.5 + edge)).hypot((y + 19.0) / (15.0 + edge)) <= 1.0
-  is_on_icebox = max(x.abs() - 10.75, 0.0).hypot(max((y - 0.5).abs() - 5.25, 0.0)) <= 5.25 + edge
-  is_on_wheel = (x.abs() - 10.0).hypot(y - 12.0) <= 4.6
-  is_on_pole or is_on_parasol or is_on_icebox or is_on_wheel or (is_winner and is_on_crown(x, y))
-}
-
-fn icebox(pen: CanvasRenderingContext2D, flavor: Flavor) {
-  slab(pen, -16.0, -10.0, 32.0, 21.0, flavor.color)
-  pen.stroke()
-  for side in [-1.0, 1.0] {
-    disc(pen, side * 10.0, 12.0, 4.6, ink)
-    disc(pen, side * 10.0, 12.0, 2.0, "#ffffff")
-  }
-
-  initial(pen, flavor, -6.0, 15)
-  cone(pen, 7.5, -2.5)
+  cart_parts.any(part => part.covers(x, y)) or (is_winner and crown.covers(x, y))
 }
 
 fn cone(pen: CanvasRenderingContext2D, x: F64, y: F64) {
@@ -99,49 +141,7 @@ fn cone(pen: CanvasRenderingContext2D, x: F64, y: F64) {
   disc(pen, x, y - 1.0, 3.8, "#ffffff")
 }
 
-fn parasol(pen: CanvasRenderingContext2D, flavor: Flavor) {
-  dome(pen, 22.5, flavor.color)
-  pen.stroke()
-  dome(pen, 13.5, "#ffffff")
-  dome(pen, 4.5, flavor.color)
-}
-
-fn dome(pen: CanvasRenderingContext2D, half_width: F64, color: Str) {
-  pen.begin_path()
-  pen.ellipse(0, -19, half_width, 15, 0, pi, tau)
-  pen.close_path()
-  pen.fill_style = color
-  pen.fill()
-}
-
-// The winner wears this on top of its parasol.
-pub fn crown(pen: CanvasRenderingContext2D) {
-  pen.begin_path()
-  for (x, y) in crown_corners { pen.line_to(x, y) }
-  pen.close_path()
-  pen.fill_style = "#ffd21f"
-  pen.fill()
-  pen.stroke_style = ink
-  pen.line_width = 1.5
-  pen.stroke()
-}
-
-// From inside a shape, a line to the right crosses an odd number of its sides.
-fn is_on_crown(x: F64, y: F64) -> Bool {
-  var is_inside = false
-  for at, from in crown_corners {
-    to = crown_corners[(at + 1) % crown_corners.size]
-    (across, down) = (to.0 - from.0, to.1 - from.1)
-    if distance_to_line(x - from.0, y - from.1, (across, down)) <= edge { return true }
-    if (from.1 > y) != (to.1 > y) and x < from.0 + across * (y - from.1) / down {
-      is_inside = not is_inside
-    }
-  }
-
-  is_inside
-}
-
-pub fn pin_radius(scale: F64) -> F64 { min(9.0 * scale, 12.0) }
+pub fn pin_radius(scale: F64) -> F64 { min(usual_pin_radius * scale, 12.0) }
 
 // A cart that has a tag is just this, on its spot. Pins on neighboring spots never overlap.
 pub fn pin(pen: CanvasRenderingContext2D, flavor: Flavor, x: F64, y: F64, scale: F64) {
@@ -152,20 +152,16 @@ pub fn pin(pen: CanvasRenderingContext2D, flavor: Flavor, x: F64, y: F64, scale:
 
 // The tag is centered on the pen's origin.
 pub fn tag(pen: CanvasRenderingContext2D, flavor: Flavor, is_winner: Bool) {
-  disc(pen, 0.0, 0.0, tag_radius, flavor.color)
-  pen.stroke_style = ink
-  pen.line_width = 1.5
-  pen.line_join = :round
-  pen.stroke()
+  tag_disc.draw(pen, flavor.color)
   initial(pen, flavor, 0.0, 17)
   if is_winner {
     pen.translate(0, crown_drop)
-    crown(pen)
+    crown.draw(pen, gold)
   }
 }
 
 pub fn is_on_tag(x: F64, y: F64, is_winner: Bool) -> Bool {
-  x.hypot(y) <= tag_radius + edge or (is_winner and is_on_crown(x, y - crown_drop))
+  tag_disc.covers(x, y) or (is_winner and crown.covers(x, y - crown_drop))
 }
 
 // The initial tells carts apart for anyone who can't tell their colors apart.

@@ -4,7 +4,9 @@ import ../rules/beach { Beach }
 import ../rules/crowd
 import ../rules/grid { Point, all_spots }
 import ../rules/lineup { Cart, Flavor }
+import ./figures { cart_area, crown_area, letter_area, pin_area, tag_area }
 import ./scenery
+import ./shapes { Area }
 
 pub data Tag { cart: Cart, at: Point }
 
@@ -13,14 +15,8 @@ pub fn Tag.offset(self) -> (F64, F64) {
   (F64(@at.x - @cart.spot.center().x), F64(@at.y - @cart.spot.center().y))
 }
 
-data Area { left: F64, top: F64, right: F64, bottom: F64 }
-
-// What each figure takes up around its origin, at its usual size. Any tag has room for the crown.
-const cart_area = Area { left: -24.0, top: -35.0, right: 24.0, bottom: 17.0 }
-const letter_area = Area { left: -14.0, top: -8.0, right: 2.0, bottom: 8.0 }
-const crown_area = Area { left: -11.0, top: -49.0, right: 11.0, bottom: -32.0 }
-const mark_area = Area { left: -9.0, top: -9.0, right: 9.0, bottom: 9.0 }
-const tag_area = Area { left: -14.0, top: -28.0, right: 14.0, bottom: 14.0 }
+// The cross takes as much room as a pin.
+const mark_area = pin_area
 
 // How far a tag would like to be from its pin.
 const leash = 46.0
@@ -28,25 +24,11 @@ const leash = 46.0
 // A cart with no rival this near is in no huddle.
 const company = 96.0
 
-fn Area.at(self, origin: Point, scale: F64) -> Area {
-  (x, y) = (F64(origin.x), F64(origin.y))
-  Area {
-    left: x + @left * scale,
-    top: y + @top * scale,
-    right: x + @right * scale,
-    bottom: y + @bottom * scale,
-  }
-}
-
-fn Area.meets(self, others: [Area]) -> Bool {
-  others.any(it => @left < it.right and it.left < @right and @top < it.bottom and it.top < @bottom)
-}
-
-fn Area.is_in_picture(self) -> Bool {
-  @left >= -scenery.left
-    and @top >= -scenery.top
-    and @right <= scenery.width - scenery.left
-    and @bottom <= scenery.height - scenery.top
+fn is_in_picture(area: Area) -> Bool {
+  area.left >= -scenery.left
+    and area.top >= -scenery.top
+    and area.right <= scenery.width - scenery.left
+    and area.bottom <= scenery.height - scenery.top
 }
 
 // A whole cart as it would be drawn: all that it covers, and the parts that have to be seen.
@@ -122,7 +104,7 @@ fn place(carts: [Cart], middle: Point?, take taken: List<Area>, scale: F64) -> L
     (x, y) = away_from(marks, cart.spot.center(), leash * scale)
     free = all_spots.map(spot => spot.center()).filter(at => {
       area = tag_area.at(at, scale)
-      area.is_in_picture() and not area.meets(taken)
+      is_in_picture(area) and not area.meets(taken)
     })
 
     at = free.min_by(at => (F64(at.x) - x).hypot(F64(at.y) - y).to_int_clamped())

@@ -5,7 +5,8 @@ import ../rules/crowd { brush_radius }
 import ../rules/lineup { Cart }
 import ../rules/grid { Point, Spot, spot_size, squared_distance }
 import ./huddle { Tag }
-import ./scenery { disc, distance_to_line, ink }
+import ./scenery { disc, ink }
+import ./shapes { distance_to_line }
 
 const leader_thickness = 1.2
 const halo = 3.0

@@ -113,8 +113,7 @@ fn Picture.draw_carts(self, pen: CanvasRenderingContext2D, tags: [Tag], scale: F
     // The best spots are often right beside a rival, so rivals fade while a cart is carried.
     if @is_lifted(cart) { pen.translate(0, -lift) } else if @is_carrying { pen.global_alpha = 0.5 }
     if tag is none {
-      figures.cart(pen, cart.flavor)
-      if winner == cart.flavor { figures.crown(pen) }
+      figures.cart(pen, cart.flavor, winner == cart.flavor)
     } else {
       figures.tag(pen, cart.flavor, winner == cart.flavor)
     }

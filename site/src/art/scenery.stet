@@ -62,16 +62,3 @@ pub fn disc(pen: CanvasRenderingContext2D, x: F64, y: F64, radius: F64, color: S
   pen.fill_style = color
   pen.fill()
 }
-
-// How far a place is from the line that runs from 0, 0 to `end`.
-pub fn distance_to_line(x: F64, y: F64, end: (F64, F64)) -> F64 {
-  share = ((x * end.0 + y * end.1) / max(end.0 * end.0 + end.1 * end.1, 1.0)).clamp(0.0, 1.0)
-  (x - share * end.0).hypot(y - share * end.1)
-}
-
-pub fn slab(pen: CanvasRenderingContext2D, x: F64, y: F64, across: F64, down: F64, color: Str) {
-  pen.begin_path()
-  pen.round_rect(x, y, across, down, min(across, down) / 4.0)
-  pen.fill_style = color
-  pen.fill()
-}
