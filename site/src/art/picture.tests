@@ -6,7 +6,8 @@ import ../rules/helpers { cart, group, lineup_of }
 import ../rules/lineup { Flavor }
 import ../views/comparing { click_skip, compare }
 import ../views/driving {
-  Device, click, color, count, drag, headline, is_close, is_flavor, open_beach, point, saved_beach,
+  Device, click, color, count, drag, headline, is_close, is_flavor, open_beach, open_on, point,
+  saved_beach,
 }
 
 with test_tabs
@@ -178,6 +179,22 @@ test "on any screen, a click picks up the cart whose paint is under it, and move
     // The edge of Blueberry's tint has Blueberry's color.
     if owner == :blueberry { tab.press("escape") }
   }
+}
+
+// Cherry is on 20, 10, and Mint is on 22, 12, where its parasol overlaps Cherry's icebox.
+test "where two whole carts overlap, a tap picks up the one in front" {
+  set_time_limit(2m)
+  tab = open_on(:large_phone, "/#beach=020a000300f501d402fm3c9c")
+  (column, row) = (20.0 + 21.0 / 24.0, 10.0 + 11.0 / 24.0)
+  tab.press("escape")
+  expect is_mint(tab, column, row)
+  drag(tab, :large_phone, [(column, row)])
+  expect headline(tab).starts_with("Mint")
+
+  tab.tap("Pick up Cherry")
+  expect is_cherry(tab, column, row)
+  drag(tab, :large_phone, [(column, row)])
+  expect headline(tab).starts_with("Cherry") and tab.is_disabled("Undo")
 }
 
 test "a cart that's gliding is picked up where it's drawn" {
