@@ -28,6 +28,10 @@ pub data Picture {
   trails: Trails,
 }
 
+// A cart is drawn whole, or in a huddle as a pin on its spot, with a leader line to a tag.
+pub type Piece = whole | leader(Tag) | tag | pin
+pub data Layer { cart: Cart, piece: Piece, origin: (F64, F64) }
+
 // Gives a canvas one pixel for each of the screen's, and a pen for which it's `width` units across.
 pub fn sharp_pen(canvas: HTMLCanvasElement, width: F64, height: F64) -> CanvasRenderingContext2D? {
   scale = F64(canvas.client_width) * window.device_pixel_ratio / width
@@ -91,79 +95,79 @@ fn Picture.draw_clearings(self, pen: CanvasRenderingContext2D, tags: [Tag], scal
     if @is_carrying { continue }
     tag = tags.first_where(tag => tag.cart == cart)
     pen.save()
-    @move_pen_to(pen, cart, tag, scale)
+    move_pen_to(pen, @origin_of(cart, tag), scale)
     if tag is not none { pen.scale(0.7, 0.7) }
     figures.clearing(pen, @is_chosen(cart))
     pen.restore()
   }
 }
 
-fn Picture.draw_carts(self, pen: CanvasRenderingContext2D, tags: [Tag], scale: F64) {
-  for tag in tags {
-    (x, y) = @trails.place_of(tag.cart)
-    marks.leader(pen, x, y, tag, scale)
-  }
-
-  winner = @beach.winner()
-  for cart in @back_to_front() {
+// Every piece of every cart, from back to front. Drawing and pressing both go by this list.
+pub fn Picture.layers(self, tags: [Tag]) -> List<Layer> {
+  on_spot = tags.map(tag => (tag, @trails.place_of(tag.cart)))
+  bodies = @beach.lineup.carts.sorted_by(cart => (@is_chosen(cart), cart.spot.row)).map(cart => {
     tag = tags.first_where(tag => tag.cart == cart)
-    pen.save()
-    @move_pen_to(pen, cart, tag, scale)
+    Layer { cart, piece: if tag is none { :whole } else { :tag }, origin: @origin_of(cart, tag) }
+  })
 
-    // The best spots are often right beside a rival, so rivals fade while a cart is carried.
-    if @is_lifted(cart) { pen.translate(0, -lift) } else if @is_carrying { pen.global_alpha = 0.5 }
-    if tag is none {
-      figures.cart(pen, cart.flavor, winner == cart.flavor)
-    } else {
-      figures.tag(pen, cart.flavor, winner == cart.flavor)
+  leaders = on_spot.map(((tag, origin)) => Layer { cart: tag.cart, piece: :leader(tag), origin })
+  pins = on_spot.map(((tag, origin)) => Layer { cart: tag.cart, piece: :pin, origin })
+  leaders + bodies + pins
+}
+
+fn Picture.draw_carts(self, pen: CanvasRenderingContext2D, tags: [Tag], scale: F64) {
+  winner = @beach.winner()
+  for layer in @layers(tags) {
+    (x, y) = layer.origin
+    match layer.piece {
+      :leader(tag) => marks.leader(pen, x, y, tag, scale)
+      :pin => figures.pin(pen, layer.cart.flavor, x, y, scale)
+      :whole | :tag => @draw_body(pen, layer, winner == layer.cart.flavor, scale)
     }
-
-    pen.restore()
-  }
-
-  for tag in tags {
-    (x, y) = @trails.place_of(tag.cart)
-    figures.pin(pen, tag.cart.flavor, x, y, scale)
   }
 }
 
-// The cart that's drawn at a place, or the one in front if there are several. This goes through
-// what `draw_carts` draws, from last to first.
+fn Picture.draw_body(
+  self,
+  pen: CanvasRenderingContext2D,
+  layer: Layer,
+  is_winner: Bool,
+  scale: F64,
+) {
+  cart = layer.cart
+  pen.save()
+  move_pen_to(pen, layer.origin, scale)
+
+  // The best spots are often right beside a rival, so rivals fade while a cart is carried.
+  if @is_lifted(cart) { pen.translate(0, -lift) } else if @is_carrying { pen.global_alpha = 0.5 }
+  if layer.piece == :whole {
+    figures.cart(pen, cart.flavor, is_winner)
+  } else {
+    figures.tag(pen, cart.flavor, is_winner)
+  }
+
+  pen.restore()
+}
+
+// The cart that's drawn at a place, or the one in front if there are several.
 pub fn Picture.cart_at(self, pointer: Pointer) -> Flavor? {
-  (scale, winner) = (pointer.cart_scale, @beach.winner())
-  tags = @tags(scale)
-  for tag in tags {
-    (x, y) = @trails.place_of(tag.cart)
-    if (pointer.x - x).hypot(pointer.y - y) <= figures.pin_radius(scale) { return tag.cart.flavor }
+  winner = @beach.winner()
+  @layers(@tags(pointer.cart_scale))
+    .last_where(layer => is_on_layer(pointer, layer, winner == layer.cart.flavor))?.cart.flavor
+}
+
+fn is_on_layer(pointer: Pointer, layer: Layer, is_winner: Bool) -> Bool {
+  (x, y, scale) = (pointer.x - layer.origin.0, pointer.y - layer.origin.1, pointer.cart_scale)
+  match layer.piece {
+    :whole => figures.is_on_cart(x / scale, y / scale, is_winner)
+    :leader(tag) => marks.is_on_leader(x, y, tag, scale)
+    :tag => figures.is_on_tag(x / scale, y / scale, is_winner)
+    :pin => x.hypot(y) <= figures.pin_radius(scale)
   }
-
-  for cart in reverse @back_to_front() {
-    (tag, is_winner) = (tags.first_where(tag => tag.cart == cart), winner == cart.flavor)
-    origin = @origin_of(cart, tag)
-    (x, y) = ((pointer.x - origin.0) / scale, (pointer.y - origin.1) / scale)
-    is_on_it = if tag is none {
-      figures.is_on_cart(x, y, is_winner)
-    } else {
-      figures.is_on_tag(x, y, is_winner)
-    }
-
-    if is_on_it { return cart.flavor }
-  }
-
-  for tag in reverse tags {
-    (x, y) = @trails.place_of(tag.cart)
-    if marks.is_on_leader(pointer.x - x, pointer.y - y, tag, scale) { return tag.cart.flavor }
-  }
-
-  none
 }
 
 fn Picture.tags(self, scale: F64) -> List<Tag> {
   huddle.tags(@beach, scale, lifted: if @is_carrying { @forecast?.flavor } else { none })
-}
-
-fn Picture.back_to_front(self) -> List<Cart> {
-  @beach.lineup.carts.sorted_by(cart => (@is_chosen(cart), cart.spot.row))
 }
 
 // Where a cart is drawn, or its tag if it has one.
@@ -173,9 +177,8 @@ fn Picture.origin_of(self, cart: Cart, tag: Tag?) -> (F64, F64) {
   (x + across, y + down)
 }
 
-fn Picture.move_pen_to(self, pen: CanvasRenderingContext2D, cart: Cart, tag: Tag?, scale: F64) {
-  (x, y) = @origin_of(cart, tag)
-  pen.translate(x, y)
+fn move_pen_to(pen: CanvasRenderingContext2D, origin: (F64, F64), scale: F64) {
+  pen.translate(origin.0, origin.1)
   pen.scale(scale, scale)
 }
 

@@ -2,8 +2,10 @@
 import random { Rng }
 import test_tabs { BrowserTab, css, open_tab, wait }
 import ../rules/code
-import ../rules/helpers { cart, group, lineup_of }
+import ../rules/helpers { cart, group, lineup_of, spot }
 import ../rules/lineup { Flavor }
+import ../rules/race { Move }
+import ../rules/strategy { Outcome }
 import ../views/comparing { click_skip, compare }
 import ../views/driving {
   Device, click, color, count, drag, headline, is_close, is_flavor, open_beach, open_on, point,
@@ -216,6 +218,26 @@ test "a cart that's gliding is picked up where it's drawn" {
   expect headline(tab).starts_with("Cherry would win") and saved_beach(tab) == leapt
 }
 
+fn picture_of(beach: Beach) -> Picture {
+  Picture { beach, forecast: none, is_carrying: false, brush: none, voter: none, trails: Trails {} }
+}
+
+fn mouse_at(column: F64, row: F64) -> Pointer {
+  Pointer { id: 1, x: 24.0 * column + 12.0, y: 24.0 * row + 12.0, cart_scale: 1.0 }
+}
+
+// Mint is halfway from one side of Cherry to the other, and its pin is drawn after Cherry's.
+test "a pin that glides over another is the one that's picked up" {
+  lineup = lineup_of([cart(:cherry, 10, 10), cart(:mint, 11, 10)])
+  outcome = Outcome { place: 1, score: 1 }
+  (from, to) = (spot(9, 10), spot(11, 10))
+  move = Move { flavor: :mint, from, to, rule: :single, before: outcome, after: outcome }
+  still = picture_of(Beach { crowd: group(1, 30, 20), lineup, rule: :single })
+  gliding = Picture { ..still, trails: Trails { moves: [move], progress: 0.5 } }
+  expect still.cart_at(mouse_at(10.0, 10.0)) == :cherry
+  expect gliding.cart_at(mouse_at(10.0, 10.0)) == :mint
+}
+
 // The sand is paler in the clearing round a cart.
 fn is_bare(tab: BrowserTab, column: F64, row: F64) -> Bool {
   is_sand(tab, column, row) or is_close(color(tab, column, row), 253, 244, 221)
@@ -229,27 +251,13 @@ test "a cart ends where its ink does, whether it's whole or has a tag" {
   beach = Beach { crowd: group(1, 2, 22), lineup, rule: :single }
   tab = open_beach(beach, :monitor)
   tab.press("escape")
-  picture = Picture {
-    beach,
-    forecast: none,
-    is_carrying: false,
-    brush: none,
-    voter: none,
-    trails: Trails {},
-  }
-
+  picture = picture_of(beach)
   figures = [lineup.carts[0].spot.center()] + huddle.tags(beach, 1.0).map(it => it.at)
   var dice = random.new(3), inked = 0, bare = 0
   while inked < 30 or bare < 30 {
     (column, row) = draw_place(edit dice, figures, 1.0)
     paint = color(tab, column, row)
-    found = picture.cart_at(Pointer {
-      id: 1,
-      x: 24.0 * column + 12.0,
-      y: 24.0 * row + 12.0,
-      cart_scale: 1.0,
-    })
-
+    found = picture.cart_at(mouse_at(column, row))
     if is_close(paint, 0x33, 0x26, 0x1c) {
       expect found is not none
       inked += 1
