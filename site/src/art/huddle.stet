@@ -88,13 +88,6 @@ pub fn is_cross_on_top(beach: Beach, middle: Point, tagged: [Tag], scale: F64) -
   })
 }
 
-// The cart whose tag is at this point, if there is one.
-pub fn tag_at(beach: Beach, scale: F64, point: Point) -> Flavor? {
-  (x, y) = (F64(point.x), F64(point.y))
-  pointer = Area { left: x, top: y, right: x, bottom: y }
-  tags(beach, scale).first_where(tag => tag_area.at(tag.at, scale).meets([pointer]))?.cart.flavor
-}
-
 // Each tag takes the free spot that's nearest to where it would like to be.
 fn place(carts: [Cart], middle: Point?, take taken: List<Area>, scale: F64) -> List<Tag> {
   var marks = carts.map(cart => cart.spot.center()), placed = List<Tag>()

@@ -6,8 +6,7 @@ import ../rules/crowd
 import ../rules/election { Rule }
 import ../rules/forecast { Forecast }
 import ../rules/grid { Point }
-import ../rules/lineup { Cart, Flavor, Lineup }
-import ../rules/pointer { Pointer }
+import ../rules/lineup { Cart, Lineup }
 import ./figures
 import ./huddle { Tag }
 import ./map
@@ -149,24 +148,7 @@ fn Picture.draw_body(
   pen.restore()
 }
 
-// The cart that's drawn at a place, or the one in front if there are several.
-pub fn Picture.cart_at(self, pointer: Pointer) -> Flavor? {
-  winner = @beach.winner()
-  @layers(@tags(pointer.cart_scale))
-    .last_where(layer => is_on_layer(pointer, layer, winner == layer.cart.flavor))?.cart.flavor
-}
-
-fn is_on_layer(pointer: Pointer, layer: Layer, is_winner: Bool) -> Bool {
-  (x, y, scale) = (pointer.x - layer.origin.0, pointer.y - layer.origin.1, pointer.cart_scale)
-  match layer.piece {
-    :whole => figures.is_on_cart(x / scale, y / scale, is_winner)
-    :leader(tag) => marks.is_on_leader(x, y, tag, scale)
-    :tag => figures.is_on_tag(x / scale, y / scale, is_winner)
-    :pin => x.hypot(y) <= figures.pin_radius(scale)
-  }
-}
-
-fn Picture.tags(self, scale: F64) -> List<Tag> {
+pub fn Picture.tags(self, scale: F64) -> List<Tag> {
   huddle.tags(@beach, scale, lifted: if @is_carrying { @forecast?.flavor } else { none })
 }
 

@@ -1,20 +1,16 @@
 // What the pointer is doing on the sand. A gesture works on a draft of the beach, which is kept
 // when the pointer lifts, and thrown away if anything interrupts it.
 import random
-import ../art/huddle
+import ../art/picking { cart_to_pick_up }
 import ../rules/beach { Beach }
 import ../rules/crowd { Crowd }
 import ../rules/drag { Drag }
-import ../rules/grid { Point, squared_distance }
-import ../rules/lineup { Flavor }
+import ../rules/grid { Point }
 import ../rules/pointer { Pointer }
 import ./carts
 import ./display
 import ./editor
 import ./playback
-
-// A press this near a cart picks it up, when carts are their usual size.
-const grab_radius = 30
 
 // How often a brush that's held still adds sunbathers.
 const dab_interval = 50ms
@@ -57,7 +53,7 @@ pub live is_brushing = @gesture?.work is some(:brushing(_))
 pub live is_over_cart = @tool == :move
   and not @is_busy
   and @hover is some(pointer)
-  and cart_to_pick_up(pointer) is not none
+  and cart_to_pick_up(display.picture, pointer) is not none
 
 pub live brush = if @tool is :paint | :erase { @position } else { none }
 
@@ -174,7 +170,7 @@ fn use_brush(edit draft: Crowd, at: Point) {
 
 // A press on open sand sends the cart whose map is showing there, which is easier than a drag.
 fn grab(pointer: Pointer) {
-  if cart_to_pick_up(pointer) is some(flavor) {
+  if cart_to_pick_up(display.picture, pointer) is some(flavor) {
     carts.pick_up(flavor)
     begin(pointer, :carrying(Drag(editor.beach, flavor, pointer)))
   } else if carts.is_map_shown {
@@ -185,21 +181,4 @@ fn grab(pointer: Pointer) {
 
 fn carry(to: Pointer) {
   if edit @gesture is some(held) and edit held.work is :carrying(drag) { drag.carry(to) }
-}
-
-fn cart_to_pick_up(pointer: Pointer) -> Flavor? {
-  display.picture.cart_at(pointer) else cart_near(pointer.point(), pointer.cart_scale)
-}
-
-// A press needn't be exact, so one that just misses a cart or its tag still counts.
-fn cart_near(at: Point, cart_scale: F64) -> Flavor? {
-  if huddle.tag_at(editor.beach, cart_scale, at) is some(flavor) { return flavor }
-
-  // A cart's parasol makes its picture reach farther above its spot than below it.
-  aim = Point { x: at.x, y: min(at.y + 8, grid.height - 1) }
-  in_reach = editor.beach.lineup.carts.filter(cart => {
-    F64(squared_distance(aim, cart.spot.center())).sqrt() <= F64(grab_radius) * cart_scale
-  })
-
-  in_reach.min_by(cart => squared_distance(at, cart.spot.center()))?.flavor
 }

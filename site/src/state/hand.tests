@@ -8,6 +8,7 @@ import ../views/driving {
   Device, canvas, color, count, drag, headline, hold, is_close, let_go, open_beach, open_on,
   opening_count, pixel, point, saved_beach, saved_scene,
 }
+import ../rules/lineup { Flavor }
 
 with test_tabs
 
