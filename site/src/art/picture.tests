@@ -4,7 +4,9 @@ import ../rules/code
 import ../rules/helpers { cart, group, lineup_of }
 import ../rules/lineup { Flavor }
 import ../views/comparing { click_skip, compare }
-import ../views/driving { click, color, count, drag, headline, is_close, point, saved_beach }
+import ../views/driving {
+  click, color, count, drag, headline, is_close, open_beach, point, saved_beach,
+}
 
 with test_tabs
 
@@ -12,9 +14,8 @@ with test_tabs
 fn open_small_beach() -> BrowserTab {
   crowd = group(1, 4, 4) + group(1, 4, 20) + group(1, 2, 12) + group(1, 30, 12)
   lineup = lineup_of([cart(:mint, 8, 6), cart(:cherry, 36, 20)])
-  tab = open_tab("/#beach={code.write(Beach { crowd, lineup, rule: :single })}")
+  tab = open_beach(Beach { crowd, lineup, rule: :single }, :laptop)
   tab.resize(1920, 1200)
-  tab.set_frame_rate(5)
   tab.press("escape")
   tab
 }

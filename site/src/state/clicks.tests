@@ -1,12 +1,12 @@
 // A button that closes a dialog does only what it says, even when it's clicked twice.
 import random
 import test_tabs { BrowserTab, css, wait }
-import ../views/comparing { compare, in_heat, is_comparing }
-import ../views/driving { Device, canvas, click, count, let_go, open_on, opening_count }
+import ../views/comparing { compare, is_comparing, skip_button, watch_button }
+import ../views/driving {
+  Device, canvas, click, count, let_go, open_on, opening_count, restart, small_crowd,
+}
 
 with test_tabs
-
-const restart = "Start this scene over"
 
 // A place is in pixels from the window's corner.
 fn middle_of(tab: BrowserTab, target: Str) -> (F64, F64) {
@@ -83,8 +83,8 @@ fn open_dialog(tab: BrowserTab, way: Way) -> (F64, F64) {
   match way {
     :close_help | :close_comparison => middle_of(tab, "Close")
     :outside_help => (4.0, 300.0)
-    :watch => middle_of(tab, in_heat(:single, "button:first-child"))
-    :skip => middle_of(tab, in_heat(:single, "button:last-child"))
+    :watch => middle_of(tab, watch_button(:single))
+    :skip => middle_of(tab, skip_button(:single))
     :keep_crowd => middle_of(tab, "Keep my crowd")
     :start_over => middle_of(tab, "Start over")
   }
@@ -100,7 +100,7 @@ fn all_that_shows(tab: BrowserTab) -> List<Text> {
 test "however a click closes a dialog, a press in the next half second does nothing, anywhere" {
   set_time_limit(3m)
   (device, way) = (each(Device.laptop, Device.large_phone), each(Way.all))
-  tab = open_on(device, "/#beach=020m000300fa01fk02fu3c745k7s449c74a42kas4sbk6ccc")
+  tab = open_on(device, small_crowd)
   var dice = random.new(10 * Int(device) + Int(way))
   controls = ["Ask", "Leaps", "Undo", "The spoiler", "One move", "Play", "How it works"]
   for behind in [css(canvas), controls[Int(way)]] {

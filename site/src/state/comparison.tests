@@ -1,12 +1,13 @@
 // Watching a race from a comparison, or skipping to its end.
-import test_tabs { BrowserTab, css, open_tab, wait }
+import test_tabs { BrowserTab, css, wait }
 import ../rules/helpers { spot }
 import ../rules/scenes { Scene }
 import ../views/comparing {
-  click_skip, click_watch, compare, findings, in_heat, is_comparing, open_scene, scatter_findings,
-  summary,
+  click_skip, click_watch, compare, findings, is_comparing, scatter_findings, skip_button, summary,
 }
-import ../views/driving { canvas, click_in_dialog, count, headline, open_on, saved_scene }
+import ../views/driving {
+  canvas, click_in_dialog, count, headline, open_on, open_scene, saved_scene,
+}
 import ../words
 
 with test_tabs
@@ -104,7 +105,7 @@ test "a race can be watched before it's been worked out, and can't yet be skippe
   set_time_limit(2m)
   tab = open_scene(:spoiler)
   tab.press("v")
-  expect tab.is_disabled(in_heat(:runoff, "button:last-child"))
+  expect tab.is_disabled(skip_button(:runoff))
   click_watch(tab, :runoff)
   expect headline(tab) == "Move 1: Blueberry stays 2nd, and goes from 80 to 81 votes."
   wait(1s)
@@ -151,8 +152,7 @@ fn where_it_stands(tab: BrowserTab) -> (Beach, List<Text>) {
 test "skipping leaves the page as playing every move does, and it goes on and rewinds the same" {
   set_time_limit(5m)
   (rule, stride, moves) = each((Rule.points, "Small steps", 29), (Rule.runoff, "Leaps", 16))
-  (tab, twin) = (open_scene(:three_winners), open_tab("/", browser: "twin"))
-  twin.set_frame_rate(5)
+  (tab, twin) = (open_scene(:three_winners), open_on(:laptop, "/", browser: "twin"))
   for control in [stride, "One move", "Paint"] { tab.click(control) }
   compare(tab)
   click_skip(tab, rule)

@@ -3,23 +3,16 @@ import random { Rng }
 import test_tabs { BrowserTab, css, open_tab, wait }
 import ../rules/code
 import ../views/driving {
-  click, click_in_dialog, count, headline, opening_count, press, saved_scene,
+  click, click_in_dialog, count, headline, open_on, open_scene, opening_count, press, restart,
+  saved_scene,
 }
 
 with test_tabs
 
-const restart = "Start this scene over"
 const agree = "Start over"
 const decline = "Keep my crowd"
 
 fn is_asking(tab: BrowserTab) -> Bool { tab.count(css("dialog[open]")) > 0 }
-
-fn open_scene(scene: Scene) -> BrowserTab {
-  tab = open_tab("/")
-  tab.set_frame_rate(5)
-  tab.click(scene.title)
-  tab
-}
 
 test "a painted beach isn't started over without a question, and Escape keeps it" {
   set_time_limit(2m)
@@ -99,8 +92,7 @@ test "after any changes to any scene, starting over asks just if the crowd would
   set_time_limit(5m)
   place = each(Scene.own, Scene.three_winners, Scene.shared)
   first = if place == :shared { Scene.spoiler.beach() } else { place.beach() }
-  tab = open_tab("/#beach={link}")
-  tab.set_frame_rate(5)
+  tab = open_on(:laptop, "/#beach={link}")
   tab.click(place.title)
   var dice = random.new(Int(place)), asked = 0, unasked = 0
   for round in 0..6 {
@@ -171,8 +163,7 @@ test "a stroke that's under way is thrown away by the question, and paints no mo
 
 test "a question is withdrawn if a link or another tab brings painting that it wasn't about" {
   set_time_limit(2m)
-  tab = open_tab("/#beach={link}")
-  tab.set_frame_rate(5)
+  tab = open_on(:laptop, "/#beach={link}")
   for scene in [Scene.shared, Scene.own] {
     tab.click(scene.title)
     tab.click("Paint")

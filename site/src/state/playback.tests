@@ -3,20 +3,15 @@ import ../rules/beach { Beach }
 import ../rules/grid { Point, Spot }
 import ../rules/helpers { cart, lineup_of, spot }
 import ../views/comparing { click_skip, compare, findings, summary }
-import ../views/driving { color, count, headline, open_beach, open_on, saved_beach }
+import ../views/driving { color, count, headline, open_beach, open_on, saved_beach, small_crowd }
 
 with test_tabs
-
-// Seven sunbathers lie at the left end, and the carts are on (10, 12), (20, 12) and (30, 12).
-const small_crowd = "020m000300fa01fk02fu3c745k7s449c74a42kas4sbk6ccc"
-
-fn open_link(link: Str) -> BrowserTab { open_on(:laptop, "/#beach={link}") }
 
 fn places(tab: BrowserTab) -> List<Spot> { saved_beach(tab).lineup.carts.map(cart => cart.spot) }
 
 test "stranded carts are towed in their turns, and one Undo or Rewind takes the race back" {
   set_time_limit(2m)
-  tab = open_link(small_crowd)
+  tab = open_on(:laptop, small_crowd)
   tab.click("One move")
   expect places(tab) == [spot(10, 12), spot(12, 15), spot(30, 12)]
   expect headline(tab) == "Move 1: Cherry was towed. It stays 2nd, and goes from 0 to 1 vote."
@@ -41,7 +36,7 @@ test "a move's caption tells of a tow just if it was one, whatever is chosen aft
     ("Leaps", "Small steps", "Move 1: Cherry climbs from 2nd to 1st."),
   )
 
-  tab = open_link(small_crowd)
+  tab = open_on(:laptop, small_crowd)
   for control in ["Points for rankings", first, "One move", then, "Runoff"] { tab.click(control) }
   expect headline(tab) == caption
 }
@@ -61,11 +56,11 @@ test "a caption writes both of its scores with commas" {
 }
 
 // A search of random beaches found this one, with six sunbathers and six carts in a runoff.
-const towed_round = "020s0106007j01190259031b04d6056q1q9deb2idlc9i5ik6gh3k7fu33bq"
+const towed_round = "/#beach=020s0106007j01190259031b04d6056q1q9deb2idlc9i5ik6gh3k7fu33bq"
 
 test "a tow can close a loop, and then the caption is the loop's" {
   set_time_limit(2m)
-  tab = open_link(towed_round)
+  tab = open_on(:laptop, towed_round)
   for _ in 0..52 { tab.click("One move") }
   expect places(tab)[1] == spot(2, 13) and not headline(tab).contains("loop")
   tab.click("One move")
@@ -75,7 +70,7 @@ test "a tow can close a loop, and then the caption is the loop's" {
 
 test "a tow leaves a trail of the cart's color" {
   set_time_limit(2m)
-  tab = open_link(small_crowd)
+  tab = open_on(:laptop, small_crowd)
   tab.click("One move")
   wait(1s)
   (halfway, beside) = (color(tab, 16.0, 13.5), color(tab, 16.0, 15.5))
@@ -84,7 +79,7 @@ test "a tow leaves a trail of the cart's color" {
 
 test "compared races have their tows, and one can be skipped to its end" {
   set_time_limit(2m)
-  tab = open_link(small_crowd)
+  tab = open_on(:laptop, small_crowd)
   compare(tab)
   expect summary(tab)[0] == "The carts start 14.0 spots from the middle, and take small steps."
   expect findings(tab) == [
@@ -100,7 +95,7 @@ test "compared races have their tows, and one can be skipped to its end" {
 
 test "Play tows the carts too, and comes to the loop that the comparison found" {
   set_time_limit(2m)
-  tab = open_link(small_crowd)
+  tab = open_on(:laptop, small_crowd)
   tab.click("Play")
   expect becomes_true(60s, () => headline(tab).contains("loop"))
   expect headline(tab) == "Move 42: the carts are going round a loop of 21 moves."
@@ -109,7 +104,7 @@ test "Play tows the carts too, and comes to the loop that the comparison found" 
 
 test "with leaps, nothing is towed" {
   set_time_limit(2m)
-  tab = open_link(small_crowd)
+  tab = open_on(:laptop, small_crowd)
   for control in ["Leaps", "One move"] { tab.click(control) }
   expect headline(tab) == "Move 1: Cherry climbs from 2nd to 1st."
   tab.click("One move")
@@ -117,7 +112,7 @@ test "with leaps, nothing is towed" {
 }
 
 test "a tow goes to the upper of two spots that are equally near" {
-  tab = open_link("020a000200f801fu445k44d4")
+  tab = open_on(:laptop, "/#beach=020a000200f801fu445k44d4")
   tab.click("One move")
   expect places(tab) == [spot(8, 12), spot(10, 9)]
   expect count(tab) == ["Blueberry 1 vote", "Cherry 1 vote"]
@@ -129,7 +124,7 @@ test "Blueberry is towed level with its rival, and Cherry has to go nearer" {
     ("0208000200bd01fu449c", spot(5, 9), spot(7, 12)),
   )
 
-  tab = open_link(link)
+  tab = open_on(:laptop, "/#beach={link}")
   tab.click("One move")
   expect places(tab) == [blueberry, cherry]
 }
@@ -137,14 +132,14 @@ test "Blueberry is towed level with its rival, and Cherry has to go nearer" {
 test "a race settles if there's nowhere to tow a cart, or if it has a vote" {
   (link, cherry) =
     each(("0208000200f501fu449c", spot(30, 12)), ("020c000200f501g3448k44a4qk9c", spot(35, 12)))
-  tab = open_link(link)
+  tab = open_on(:laptop, "/#beach={link}")
   tab.click("One move")
   expect headline(tab) == "Settled after 0 moves. No cart can do better with a small step."
   expect places(tab) == [spot(5, 12), cherry] and tab.is_disabled("Undo")
 }
 
 test "the help tells of towing" {
-  tab = open_link(small_crowd)
+  tab = open_on(:laptop, small_crowd)
   tab.click("How it works")
   expect tab.texts(css(".help h3")).has("Towing")
   expect tab.has_text(css(".help"), "stranded when it's nobody's first choice")

@@ -4,7 +4,9 @@ import test_tabs { BrowserTab, css, open_tab, wait }
 import ../rules/election { Rule }
 import ../rules/helpers { cart, group, lineup_of }
 import ../views/comparing { click_skip, click_watch, compare }
-import ../views/driving { canvas, click, count, opening_count, press }
+import ../views/driving {
+  ballots, canvas, click, count, open_on, open_scene, opening_count, press, restart,
+}
 
 with test_tabs
 
@@ -26,11 +28,11 @@ test "changes to a link's beach are still there when the link is opened again" {
 test "a link's beach says when it has been changed, and can be put back as it was sent" {
   set_time_limit(2m)
   tab = open_tab(link_with(2))
-  expect tab.count(css(".toast")) == 0 and tab.is_disabled("Start this scene over")
+  expect tab.count(css(".toast")) == 0 and tab.is_disabled(restart)
   tab.click("Send Cherry home")
   tab.visit(link_with(2))
   expect tab.count(css(".toast"), showing: "as you left it") == 1
-  tab.click("Start this scene over")
+  tab.click(restart)
   expect count(tab) == ["Cherry 2 votes", "Mint 0 votes", "Plum 0 votes"]
 }
 
@@ -55,12 +57,11 @@ test "a hidden tab has caught up when it's shown again" {
 
 test "another tab's change ends a drag or a race here, and can't be undone from here" {
   set_time_limit(2m)
-  (tab, other) = (open_tab("/"), open_tab("/"))
-  tab.set_frame_rate(5)
+  (tab, other) = (open_on(:laptop, "/"), open_tab("/"))
   is_racing = each(false, true)
   tab.click(if is_racing { "Play" } else { "Add a cart" })
   if not is_racing { press(tab, 39, 0) }
-  other.click("Start this scene over")
+  other.click(restart)
   if not is_racing { tab.pointer_up() }
   wait(1s)
   expect count(tab) == opening_count and count(other) == opening_count
@@ -69,8 +70,7 @@ test "another tab's change ends a drag or a race here, and can't be undone from 
 
 test "a change to another scene leaves a race here running" {
   set_time_limit(2m)
-  (tab, other) = (open_tab("/"), open_tab("/"))
-  tab.set_frame_rate(5)
+  (tab, other) = (open_on(:laptop, "/"), open_tab("/"))
   other.click("The spoiler")
   tab.click("Play")
   other.click("Send Orange home")
@@ -157,20 +157,9 @@ test "while the page is open, nothing is lost, whether or not the browser can sa
   }
 }
 
-fn ballots(tab: BrowserTab) -> Int {
-  tab.texts(css(".count header small"))[0].cut(' ').0.to_int() else panic("there's no count")
-}
-
-fn open_chase(browser: Str) -> BrowserTab {
-  tab = open_tab("/", browser: browser)
-  tab.set_frame_rate(5)
-  tab.click("The endless chase")
-  tab
-}
-
 test "a stroke of a whole second outlasts a race in another window, and stops it" {
   set_time_limit(2m)
-  (racer, painter) = (open_chase("tab"), open_chase("tab"))
+  (racer, painter) = (open_scene(:chase), open_scene(:chase))
   racer.click("Play")
   painter.click("Paint")
   press(painter, 20, 12)
@@ -221,7 +210,7 @@ fn Windows.exchange(edit self, is_racer_later: Bool = true) {
 
 test "a click's sunbathers stay, even if another window's move is saved just after them" {
   set_time_limit(2m)
-  (racer, painter) = (open_chase("racer"), open_chase("painter"))
+  (racer, painter) = (open_scene(:chase, browser: "racer"), open_scene(:chase, browser: "painter"))
   var windows = Windows { racer, painter, agreed: saves(racer) }
   for control in [each("Small steps", "Leaps"), "Play"] { racer.click(control) }
   windows.exchange()
@@ -251,9 +240,8 @@ fn go_on_racing(tab: BrowserTab, edit dice: Rng) {
 test "however a race's saves fall among another window's strokes, every stroke is kept" {
   set_time_limit(5m)
   var dice = random.new(each(1..=3))
-  (racer, painter) =
-    (open_tab(link_with(2), browser: "racer"), open_tab(link_with(2), browser: "painter"))
-  for tab in [racer, painter] { tab.set_frame_rate(5) }
+  racer = open_on(:laptop, link_with(2), browser: "racer")
+  painter = open_on(:laptop, link_with(2), browser: "painter")
   var windows = Windows { racer, painter, agreed: saves(racer) }
   for round in 0..4 {
     // The eraser goes where the brush has just been.
@@ -282,7 +270,7 @@ test "however a race's saves fall among another window's strokes, every stroke i
 
 test "a change by hand in another window still throws away a stroke, even in mid-race" {
   set_time_limit(2m)
-  (racer, painter) = (open_chase("tab"), open_chase("tab"))
+  (racer, painter) = (open_scene(:chase), open_scene(:chase))
   painter.click("Paint")
   racer.click("One move")
   press(painter, 20, 12)
@@ -293,11 +281,11 @@ test "a change by hand in another window still throws away a stroke, even in mid
 
 test "a race's moves are kept, and so is a change by hand after them, even with no room to save" {
   set_time_limit(2m)
-  tab = open_chase("tab")
+  tab = open_scene(:chase)
   tab.click("One move")
   moved = count(tab)
   tab.reload()
-  expect count(tab) == moved and tab.is_enabled("Start this scene over")
+  expect count(tab) == moved and tab.is_enabled(restart)
   tab.set_storage_full(each(false, true))
   for control in ["Send Mint home", "One move", "Runoff"] {
     tab.click(control)

@@ -1,10 +1,10 @@
 import test_tabs { BrowserTab, css, open_tab, wait }
 import ../rules/code
 import ../rules/scenes { Scene }
-import ./comparing {
-  compare, findings, in_heat, is_comparing, open_scene, scatter_findings, summary,
+import ./comparing { compare, findings, in_heat, is_comparing, scatter_findings, summary }
+import ./driving {
+  Device, click_in_dialog, count, headline, open_on, open_scene, opening_count, point, press,
 }
-import ./driving { Device, click_in_dialog, count, headline, open_on, opening_count, point, press }
 
 with test_tabs
 
@@ -125,8 +125,7 @@ fn all_that_lasts(tab: BrowserTab) -> (List<Text>, List<Bool>, List<Text?>) {
 
 test "a tab that opens and closes comparisons stays just like one that doesn't" {
   set_time_limit(5m)
-  (tab, twin) = (open_scene(:three_winners), open_tab("/", browser: "twin"))
-  twin.set_frame_rate(5)
+  (tab, twin) = (open_scene(:three_winners), open_on(:laptop, "/", browser: "twin"))
   keys = ["n", "n", "3", "n", "b", "ctrl+z", "c", "ctrl+shift+z", "n", "r", "ctrl+z", "ctrl+z"]
   for at, key in keys {
     for each_tab in [tab, twin] { each_tab.press(key) }

@@ -1,15 +1,7 @@
 // Steps and questions that the comparison's page tests share.
-import test_tabs { BrowserTab, becomes_true, css, open_tab }
+import test_tabs { BrowserTab, becomes_true, css }
 import ../rules/election { Rule }
-import ../rules/scenes { Scene }
 import ./driving { click_in_dialog }
-
-pub fn open_scene(scene: Scene) -> BrowserTab {
-  tab = open_tab("/")
-  tab.set_frame_rate(5)
-  tab.click(scene.title)
-  tab
-}
 
 pub fn is_comparing(tab: BrowserTab) -> Bool { tab.count(css(".comparison")) > 0 }
 
@@ -22,11 +14,13 @@ pub fn in_heat(rule: Rule, selector: Str) -> Text {
   css(".heat:nth-of-type({Int(rule) + 1}) {selector}")
 }
 
-pub fn click_watch(tab: BrowserTab, rule: Rule) { tab.click(in_heat(rule, "button:first-child")) }
+pub fn watch_button(rule: Rule) -> Text { in_heat(rule, "button:first-child") }
 
-pub fn click_skip(tab: BrowserTab, rule: Rule) {
-  click_in_dialog(tab, in_heat(rule, "button:last-child"))
-}
+pub fn skip_button(rule: Rule) -> Text { in_heat(rule, "button:last-child") }
+
+pub fn click_watch(tab: BrowserTab, rule: Rule) { tab.click(watch_button(rule)) }
+
+pub fn click_skip(tab: BrowserTab, rule: Rule) { click_in_dialog(tab, skip_button(rule)) }
 
 pub fn summary(tab: BrowserTab) -> List<Text> { tab.texts(css(".summary p")) }
 

@@ -3,8 +3,13 @@ import test_tabs { BrowserTab, TestColor, css, open_blank_tab, wait }
 import ../rules/beach { Beach }
 import ../rules/code
 import ../rules/lineup { Flavor }
+import ../rules/scenes { Scene }
 
 pub const canvas = "#beach"
+pub const restart = "Start this scene over"
+
+// Seven sunbathers lie at the left end, and the carts are on (10, 12), (20, 12) and (30, 12).
+pub const small_crowd = "/#beach=020m000300fa01fk02fu3c745k7s449c74a42kas4sbk6ccc"
 
 // The picture is 996 units wide, and the grid's corner is 18 across and 58 down.
 pub fn pixel(tab: BrowserTab, column: F64, row: F64) -> (F64, F64) {
@@ -49,6 +54,10 @@ pub fn is_flavor(found: TestColor, flavor: Flavor) -> Bool {
 
 pub fn count(tab: BrowserTab) -> List<Text> { tab.texts(css(".count li")) }
 
+pub fn ballots(tab: BrowserTab) -> Int {
+  tab.texts(css(".count header small"))[0].cut(' ').0.to_int() else panic("there's no count")
+}
+
 pub fn headline(tab: BrowserTab) -> Text { tab.texts(css(".caption strong")).join("") }
 
 pub const opening_count: List<Text> = ["Blueberry 80 votes", "Cherry 66 votes", "Mint 43 votes"]
@@ -61,14 +70,25 @@ pub table Device | width: Int | height: Int | pixel_ratio: F64 | has_touch: Bool
   large_tablet   | 1600       | 1100        | 1.0              | true
   narrow_window  | 500        | 900         | 2.0              | false
   large_phone    | 390        | 844         | 3.0              | true
+  small_sideways | 640        | 360         | 1.0              | true
+  sideways       | 667        | 375         | 1.0              | true
+  large_sideways | 844        | 390         | 1.0              | true
 }
 
-pub fn open_on(device: Device, address: Str) -> BrowserTab {
-  tab = open_blank_tab()
+// Every frame has to be run, so a low rate makes waiting quick. Tabs in one browser share its
+// saves.
+pub fn open_on(device: Device, address: Str, browser: Str = "tab") -> BrowserTab {
+  tab = open_blank_tab(browser: browser)
   if device.has_touch { tab.add_touch_screen() }
   tab.resize(device.width, device.height, pixel_ratio: device.pixel_ratio)
   tab.visit(address)
   tab.set_frame_rate(5)
+  tab
+}
+
+pub fn open_scene(scene: Scene, browser: Str = "tab") -> BrowserTab {
+  tab = open_on(:laptop, "/", browser: browser)
+  tab.click(scene.title)
   tab
 }
 

@@ -1,9 +1,11 @@
 // What can be seen and reached on a small screen.
 import random
-import test_tabs { BoundingBox, BrowserTab, becomes_true, css, open_blank_tab, role, wait }
+import test_tabs { BoundingBox, BrowserTab, becomes_true, css, role, wait }
 import ../rules/helpers { spot }
-import ./comparing { compare, in_heat }
-import ./driving { open_on, canvas, count, drag, headline, opening_count, saved_scene }
+import ./comparing { compare, skip_button, watch_button }
+import ./driving {
+  Device, canvas, count, drag, headline, open_on, opening_count, saved_scene, small_crowd,
+}
 
 with test_tabs
 
@@ -12,13 +14,8 @@ const tip = 30.0
 
 data Screen { tab: BrowserTab, width: F64, height: F64 }
 
-fn touch_screen(width: Int, height: Int, address: Str) -> Screen {
-  tab = open_blank_tab()
-  tab.add_touch_screen()
-  tab.resize(width, height)
-  tab.visit(address)
-  tab.set_frame_rate(5)
-  Screen { tab, width: F64(width), height: F64(height) }
+fn Screen.of(device: Device, address: Str) -> Screen {
+  Screen { tab: open_on(device, address), width: F64(device.width), height: F64(device.height) }
 }
 
 // The browser scrolls by whole pixels, so a part of one may be left over.
@@ -55,15 +52,15 @@ fn Screen.swipe_to(self, target: Str) {
 fn take_race_for_points(screen: Screen, button: Str) {
   screen.tab.tap("Scatter or huddle")
   compare(screen.tab)
-  screen.tab.tap(in_heat(:points, button))
+  screen.tab.tap(button)
   wait(1s)
 }
 
 test "on a phone held sideways, swipes reach the count and Rewind after a skip" {
   set_time_limit(2m)
-  screen = touch_screen(667, 375, "/")
+  screen = Screen.of(:sideways, "/")
   tab = screen.tab
-  take_race_for_points(screen, "button:last-child")
+  take_race_for_points(screen, skip_button(:points))
   expect screen.shows_all_of(css(canvas))
   screen.swipe_to(css(".count li:first-child"))
   expect count(tab)[0] == "Blueberry 499 points"
@@ -74,8 +71,8 @@ test "on a phone held sideways, swipes reach the count and Rewind after a skip" 
 
 test "on a phone held sideways, swipes reach Pause while a race is watched" {
   set_time_limit(2m)
-  screen = touch_screen(640, 360, "/")
-  take_race_for_points(screen, "button:first-child")
+  screen = Screen.of(:small_sideways, "/")
+  take_race_for_points(screen, watch_button(:points))
   expect screen.shows_all_of(css(canvas))
   screen.swipe_to("Pause")
   screen.tab.tap("Pause")
@@ -87,7 +84,7 @@ test "on a phone held sideways, swipes reach Pause while a race is watched" {
 test "on a screen of any shape, all of the sand fits, and leaves room to swipe" {
   set_time_limit(2m)
   var dice = random.new(26)
-  tab = touch_screen(390, 844, "/").tab
+  tab = open_on(:large_phone, "/")
   for _ in 0..80 {
     (width, height) = (320 + dice.below(1100), 240 + dice.below([200, 900][dice.below(2)]))
     tab.resize(width, height)
@@ -103,8 +100,7 @@ test "on a screen of any shape, all of the sand fits, and leaves room to swipe" 
 
 test "on a phone held sideways, a finger on the sand drags and paints" {
   set_time_limit(2m)
-  (width, height) = each((667, 375), (844, 390))
-  screen = touch_screen(width, height, "/")
+  screen = Screen.of(each(Device.sideways, Device.large_sideways), "/")
   tab = screen.tab
   screen.swipe_to(css(canvas))
   drag(tab, :phone, [(8.0, 13.0), (12.0, 18.0)])
@@ -117,7 +113,7 @@ test "on a phone held sideways, a finger on the sand drags and paints" {
 // A test's zoom ends when its fingers lift, so a second pinch can't be tried here.
 test "while the page is zoomed in, the sand leaves two fingers to the browser" {
   set_time_limit(2m)
-  tab = touch_screen(667, 375, "/").tab
+  tab = open_on(:sideways, "/")
   expect tab.count(css("#beach.zoomed")) == 0
   tab.finger_down(css(".story"), 250.0, 20.0)
   tab.finger_down(css(".story"), 350.0, 20.0, finger: 2)
@@ -127,11 +123,9 @@ test "while the page is zoomed in, the sand leaves two fingers to the browser" {
   expect becomes_true(1s, () => tab.count(css("#beach.zoomed")) == 0)
 }
 
-const link = "/#beach=020m000300fa01fk02fu3c745k7s449c74a42kas4sbk6ccc"
-
 test "on a phone, a link opens with all of its tab in view" {
   set_time_limit(2m)
-  expect touch_screen(390, 844, link).shows_all_of("Shared with you")
+  expect Screen.of(:large_phone, small_crowd).shows_all_of("Shared with you")
 }
 
 test "in a narrow window, a mouse can open Your beach" {
@@ -145,7 +139,7 @@ test "in a narrow window, a mouse can open Your beach" {
 
 test "at any width, every scene's tab is in view, and none covers another" {
   set_time_limit(2m)
-  tab = if each(false, true) { touch_screen(390, 844, link).tab } else { open_on(:laptop, link) }
+  tab = open_on(each(Device.laptop, Device.large_phone), small_crowd)
   for width in 320..=1200 by 55 {
     tab.resize(width, 700)
     (row, boxes) = (tab.bounding_box(css(".scenes")), tab.bounding_boxes(role(:tab)))

@@ -1,5 +1,5 @@
 import test_tabs { BrowserTab, css, open_blank_tab, open_tab, role, wait }
-import ./driving { click, count, headline, opening_count }
+import ./driving { click, count, headline, open_on, open_scene, opening_count, restart }
 
 with test_tabs
 
@@ -8,7 +8,7 @@ test "the spoiler's story comes true, and each scene is kept as it was left" {
   tab = open_tab("/")
   tab.click("The spoiler")
   expect count(tab) == ["Blueberry 80 votes", "Cherry 64 votes", "Orange 47 votes"]
-  expect tab.is_disabled("Start this scene over")
+  expect tab.is_disabled(restart)
   tab.click("Send Orange home")
   two_carts: List<Text> = ["Cherry 111 votes", "Blueberry 80 votes"]
   expect count(tab) == two_carts
@@ -19,7 +19,7 @@ test "the spoiler's story comes true, and each scene is kept as it was left" {
   tab.reload()
   expect count(tab) == two_carts
 
-  tab.click("Start this scene over")
+  tab.click(restart)
   expect count(tab).size == 3
   tab.click("Undo")
   tab.reload()
@@ -28,9 +28,7 @@ test "the spoiler's story comes true, and each scene is kept as it was left" {
 
 test "two carts settle, and playing stops by itself" {
   set_time_limit(2m)
-  tab = open_tab("/")
-  tab.set_frame_rate(5)
-  tab.click("Race to the middle")
+  tab = open_scene(:middle)
   tab.click("Play")
   wait(15s)
   expect headline(tab) == "Settled after 24 moves. No cart can do better with a small step."
@@ -45,8 +43,7 @@ test "two carts settle, and playing stops by itself" {
 
 test "the chase goes around the sand, even after leaps were tried in another scene" {
   set_time_limit(2m)
-  tab = open_tab("/")
-  tab.set_frame_rate(5)
+  tab = open_on(:laptop, "/")
   tab.click("Leaps")
   tab.click("The endless chase")
   for _ in 0..18 { tab.press("n") }
@@ -71,13 +68,12 @@ test "a scene that's opened or started over plays as on a first visit, whatever 
     used.click(control)
   }
 
-  used.click(if is_started_over { "Start this scene over" } else { scene.title })
+  used.click(if is_started_over { restart } else { scene.title })
   expect after_three_moves(used) == after_three_moves(fresh)
 }
 
 test "leaving a scene stops its race, and an empty beach starts with the brush in hand" {
-  tab = open_tab("/")
-  tab.set_frame_rate(5)
+  tab = open_on(:laptop, "/")
   tab.click("Play")
   tab.click("Your beach")
   expect tab.is_disabled("Play") and tab.is_disabled("Rewind")

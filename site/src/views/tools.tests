@@ -1,12 +1,7 @@
-import test_tabs { BrowserTab, css, open_tab, wait }
-import ./driving { canvas, click, count, headline, opening_count, pixel, point, press }
+import test_tabs { css, open_tab, wait }
+import ./driving { ballots, canvas, click, count, headline, opening_count, pixel, point, press }
 
 with test_tabs
-
-fn ballots(tab: BrowserTab) -> Int {
-  (number, _) = tab.texts(css(".count header small"))[0].cut(' ')
-  number.to_int() else panic("that's no number")
-}
 
 test "painted sunbathers vote for the nearest cart, and a stroke is one step to undo" {
   set_time_limit(2m)

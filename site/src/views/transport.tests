@@ -1,16 +1,10 @@
 import test_tabs { BrowserTab, css, open_tab, wait }
-import ./driving { click, count, headline, opening_count, press }
+import ./driving { click, count, headline, open_on, opening_count, press }
 
 with test_tabs
 
-fn open_slowly() -> BrowserTab {
-  tab = open_tab("/")
-  tab.set_frame_rate(5)
-  tab
-}
-
 test "one move says what the cart gained, and the count agrees" {
-  tab = open_slowly()
+  tab = open_on(:laptop, "/")
   tab.click("One move")
 
   // Blueberry's turn is first, but one step wins it nobody, so it's passed over.
@@ -21,7 +15,7 @@ test "one move says what the cart gained, and the count agrees" {
 
 test "the carts move until they're paused, and one Undo takes the whole race back" {
   set_time_limit(2m)
-  tab = open_slowly()
+  tab = open_on(:laptop, "/")
   tab.click("Play")
   wait(2s)
   tab.click("Pause")
@@ -35,7 +29,7 @@ test "the carts move until they're paused, and one Undo takes the whole race bac
 
 test "a race carries on under a new rule, and rewinding keeps that rule" {
   set_time_limit(2m)
-  tab = open_slowly()
+  tab = open_on(:laptop, "/")
   tab.click("Play")
   wait(1s)
   tab.click("Points for rankings")
@@ -49,7 +43,7 @@ test "a race carries on under a new rule, and rewinding keeps that rule" {
 
 test "no cart moves while one is being carried" {
   set_time_limit(2m)
-  tab = open_slowly()
+  tab = open_on(:laptop, "/")
   tab.click("Play")
   tab.click("Pick up Cherry")
   press(tab, 39, 24)
@@ -64,7 +58,7 @@ test "no cart moves while one is being carried" {
 fn is_loop_announced(tab: BrowserTab) -> Bool { headline(tab).contains("loop") }
 
 fn open_in_a_loop() -> BrowserTab {
-  tab = open_slowly()
+  tab = open_on(:laptop, "/")
   for control in ["Scatter or huddle", "Points for rankings"] { tab.click(control) }
   for _ in 0..20 { tab.click("One move") }
   expect headline(tab) == "Move 20: the carts are going round a loop of 6 moves."
@@ -99,7 +93,7 @@ fn is_leaping(tab: BrowserTab) -> Bool { tab.attribute("Leaps", "aria-pressed") 
 
 test "after Rewind, the same start is played with leaps again" {
   set_time_limit(2m)
-  tab = open_slowly()
+  tab = open_on(:laptop, "/")
   tab.click("Leaps")
   for _ in 0..2 {
     tab.click("One move")
@@ -111,7 +105,7 @@ test "after Rewind, the same start is played with leaps again" {
 
 test "leaps last through everything but opening another scene or starting this one over" {
   set_time_limit(2m)
-  (tab, other) = (open_slowly(), open_tab("/"))
+  (tab, other) = (open_on(:laptop, "/"), open_tab("/"))
   tab.click("Leaps")
   for control in [
     "Play", "Pause", "Runoff", "Rewind", "Undo", "Redo", "Add a cart", "Send Mint home",
