@@ -3,7 +3,8 @@ import random
 import test_tabs { BrowserTab, css, wait }
 import ../views/comparing { compare, is_comparing, skip_button, watch_button }
 import ../views/driving {
-  Device, canvas, click, count, let_go, open_on, opening_count, restart, small_crowd,
+  Device, Snapshot, canvas, click, count, let_go, open_on, opening_count, restart, small_crowd,
+  snapshot,
 }
 
 with test_tabs
@@ -91,10 +92,8 @@ fn open_dialog(tab: BrowserTab, way: Way) -> (F64, F64) {
 }
 
 // A race that's being watched goes on changing the count and the caption by itself.
-fn all_that_shows(tab: BrowserTab) -> List<Text> {
-  chosen = tab.texts(css("[aria-pressed=true], [aria-selected=true], :checked + .about strong"))
-  result = if tab.is_visible("Pause") { ".count header" } else { ".count, .caption" }
-  chosen + tab.texts(css(".play, dialog")) + tab.texts(css(result))
+fn apart_from_race(tab: BrowserTab) -> Snapshot {
+  if tab.is_visible("Pause") { Snapshot { ..snapshot(tab), results: [] } } else { snapshot(tab) }
 }
 
 test "however a click closes a dialog, a press in the next half second does nothing, anywhere" {
@@ -108,14 +107,14 @@ test "however a click closes a dialog, a press in the next half second does noth
     click(tab, 4 + dice.below(30), 20)
     strike(tab, device, open_dialog(tab, way))
     expect tab.count(css("dialog[open]")) == 0
-    closed = all_that_shows(tab)
+    closed = apart_from_race(tab)
     wait([0ms, 300ms, 480ms][dice.below(3)])
 
     // A press that begins too soon is still ignored when it ends later.
     press_at(tab, device, middle_of(tab, behind))
     wait([0ms, 200ms][dice.below(2)])
     let_go(tab, device)
-    expect all_that_shows(tab) == closed
+    expect apart_from_race(tab) == closed
     wait(520ms)
     strike(tab, device, middle_of(tab, "Erase"))
     expect tab.attribute("Erase", "aria-pressed") == "true"

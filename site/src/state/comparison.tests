@@ -6,7 +6,7 @@ import ../views/comparing {
   click_skip, click_watch, compare, findings, is_comparing, scatter_findings, skip_button, summary,
 }
 import ../views/driving {
-  canvas, click_in_dialog, count, headline, open_on, open_scene, saved_scene,
+  canvas, click_in_dialog, count, headline, open_on, open_scene, saved_scene, snapshot,
 }
 import ../words
 
@@ -145,8 +145,9 @@ test "Undo after a skip that moved nothing doesn't take back an earlier step" {
   expect saved(tab, :middle) == settled and settled.rule == :runoff
 }
 
-fn where_it_stands(tab: BrowserTab) -> (Beach, List<Text>) {
-  (saved(tab, :three_winners), tab.texts(css(".count li, .caption, [aria-pressed=true]")))
+fn expect_alike(tab: BrowserTab, twin: BrowserTab) {
+  expect snapshot(tab) == snapshot(twin)
+  expect saved(tab, :three_winners) == saved(twin, :three_winners)
 }
 
 test "skipping leaves the page as playing every move does, and it goes on and rewinds the same" {
@@ -159,11 +160,11 @@ test "skipping leaves the page as playing every move does, and it goes on and re
   for control in [stride, words.rule_title(rule)] { twin.click(control) }
   for _ in 0..moves { twin.press("n") }
   for key in ["n", "1", "n", "c", "r"] {
-    expect where_it_stands(tab) == where_it_stands(twin)
+    expect_alike(tab, twin)
     for each_tab in [tab, twin] { each_tab.press(key) }
   }
 
-  expect where_it_stands(tab) == where_it_stands(twin)
+  expect_alike(tab, twin)
   expect saved(tab, :three_winners) == Scene.three_winners.beach()
 }
 

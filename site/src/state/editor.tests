@@ -4,7 +4,7 @@ import test_tabs { BrowserTab, css, open_tab, wait }
 import ../rules/code
 import ../views/driving {
   click, click_in_dialog, count, headline, open_on, open_scene, opening_count, press, restart,
-  saved_scene,
+  saved_scene, snapshot,
 }
 
 with test_tabs
@@ -60,14 +60,6 @@ fn saved(tab: BrowserTab, scene: Scene, first: Beach) -> Beach {
   saved_scene(tab, if scene == :shared { "shared.{link}" } else { "{scene.name}" }) else first
 }
 
-// The caption and Rewind stand for the trails, since they're all drawn from the race.
-fn all_that_shows(tab: BrowserTab) -> (List<Text>, List<Bool>) {
-  (
-    tab.texts(css(".count li, .caption, .pills [aria-pressed=true], .rule:has(:checked)")),
-    ["Undo", "Redo", "Rewind"].map(control => tab.is_enabled(control)),
-  )
-}
-
 // The brush goes where there's room for towels, and the eraser where there's a crowd.
 fn fiddle(tab: BrowserTab, edit dice: Rng, uses_brush: Bool) {
   if uses_brush {
@@ -97,7 +89,7 @@ test "after any changes to any scene, starting over asks just if the crowd would
   var dice = random.new(Int(place)), asked = 0, unasked = 0
   for round in 0..6 {
     fiddle(tab, edit dice, round % 3 != 0)
-    (before, shown) = (saved(tab, place, first), all_that_shows(tab))
+    (before, shown) = (saved(tab, place, first), snapshot(tab))
     if before == first { continue }
     tab.click(restart)
     expect is_asking(tab) == (before.crowd != first.crowd)
@@ -110,7 +102,7 @@ test "after any changes to any scene, starting over asks just if the crowd would
       }
 
       expect not is_asking(tab)
-      expect saved(tab, place, first) == before and all_that_shows(tab) == shown
+      expect saved(tab, place, first) == before and snapshot(tab) == shown
       tab.click(restart)
       click_in_dialog(tab, agree)
       asked += 1

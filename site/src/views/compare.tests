@@ -1,9 +1,10 @@
-import test_tabs { BrowserTab, css, open_tab, wait }
+import test_tabs { css, open_tab, wait }
 import ../rules/code
 import ../rules/scenes { Scene }
 import ./comparing { compare, findings, in_heat, is_comparing, scatter_findings, summary }
 import ./driving {
-  Device, click_in_dialog, count, headline, open_on, open_scene, opening_count, point, press,
+  Device, all_saves, click_in_dialog, count, headline, open_on, open_scene, opening_count, point,
+  press, snapshot,
 }
 
 with test_tabs
@@ -115,14 +116,6 @@ test "a comparison closes if another tab or a link changes the beach, and not fo
   expect not is_comparing(tab) and tab.is_visible("191 ballots")
 }
 
-fn all_that_lasts(tab: BrowserTab) -> (List<Text>, List<Bool>, List<Text?>) {
-  (
-    tab.texts(css(".count li, .caption, [aria-pressed=true], .rule:has(:checked)")),
-    ["Undo", "Redo", "Rewind"].map(control => tab.is_enabled(control)),
-    tab.stored_keys(:local).sorted().map(key => tab.stored(:local, key)),
-  )
-}
-
 test "a tab that opens and closes comparisons stays just like one that doesn't" {
   set_time_limit(5m)
   (tab, twin) = (open_scene(:three_winners), open_on(:laptop, "/", browser: "twin"))
@@ -132,7 +125,8 @@ test "a tab that opens and closes comparisons stays just like one that doesn't" 
     if at % 4 == 1 { compare(tab) } else { tab.press("v") }
     for shortcut in ["p", "2", "ctrl+z"] { tab.press(shortcut) }
     if at % 2 == 0 { tab.press("escape") } else { click_in_dialog(tab, "Close") }
-    expect not is_comparing(tab) and all_that_lasts(tab) == all_that_lasts(twin)
+    expect not is_comparing(tab) and snapshot(tab) == snapshot(twin)
+    expect all_saves(tab) == all_saves(twin)
   }
 }
 

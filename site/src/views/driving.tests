@@ -62,6 +62,29 @@ pub fn headline(tab: BrowserTab) -> Text { tab.texts(css(".caption strong")).joi
 
 pub const opening_count: List<Text> = ["Blueberry 80 votes", "Cherry 66 votes", "Mint 43 votes"]
 
+// All that the page tells in words and controls, for comparing two moments or two tabs. `results`
+// is what a running race changes. Its caption, with Rewind, stands for the trails too.
+pub data Snapshot {
+  choices: List<Text>,
+  enabled: List<Text>,
+  dialogs: List<Text>,
+  ballots: Int,
+  results: List<Text>,
+}
+
+pub fn snapshot(tab: BrowserTab) -> Snapshot {
+  controls: List<Text> = ["Undo", "Redo", "Rewind"]
+  Snapshot {
+    choices: tab.texts(
+      css("[aria-pressed=true], [aria-selected=true], :checked + .about strong, .play")
+    ),
+    enabled: controls.filter(control => tab.is_enabled(control)),
+    dialogs: tab.texts(css("dialog")),
+    ballots: ballots(tab),
+    results: tab.texts(css(".count, .count li, .caption, .rule:has(:checked)")),
+  }
+}
+
 pub table Device | width: Int | height: Int | pixel_ratio: F64 | has_touch: Bool {
   laptop         | 1280       | 800         | 1.0              | false
   monitor        | 1920       | 1200        | 1.25             | false
@@ -100,6 +123,10 @@ pub fn open_beach(beach: Beach, device: Device) -> BrowserTab {
 pub fn saved_scene(tab: BrowserTab, name: Str) -> Beach? {
   text = try (tab.stored(:local, "beach.{name}.race") else tab.stored(:local, "beach.{name}"))
   code.parse(text) else panic("the save is damaged")
+}
+
+pub fn all_saves(tab: BrowserTab) -> List<(Text, Text?)> {
+  tab.stored_keys(:local).sorted().map(key => (key, tab.stored(:local, key)))
 }
 
 // The beach that `open_beach` opened, as it is now.
