@@ -9,7 +9,7 @@ import ./state/keys
 import ./state/playback
 import ./state/shelf
 import ./views/caption { Caption }
-import ./views/compare { CompareButton, Comparison }
+import ./views/comparison_dialog { CompareButton, Comparison }
 import ./views/count { Count }
 import ./views/help { Help }
 import ./views/masthead { Masthead }

@@ -60,35 +60,6 @@ test "when the window loses the focus, a stroke is thrown away and the brush sto
   expect count(tab) == opening_count and tab.is_disabled("Undo")
 }
 
-test "an arrow key moves a cart one spot, and hops over a rival" {
-  set_time_limit(2m)
-  tab = open_tab("/")
-  press(tab, 8, 13)
-  point(tab, 23, 10)
-  tab.pointer_up()
-  past_mint = count(tab)
-
-  press(tab, 23, 10)
-  point(tab, 21, 11)
-  tab.pointer_up()
-  tab.press_in(css(canvas), "up")
-  expect count(tab) != past_mint
-  tab.press_in("Pick up Blueberry", "right")
-  expect count(tab) == past_mint
-}
-
-test "a crowd can be painted and erased without a pointer" {
-  set_time_limit(2m)
-  tab = open_tab("/")
-  tab.click("Your beach")
-  tab.press_in(css(canvas), "left")
-  tab.press("enter")
-  expect not tab.is_visible("0 ballots")
-  tab.press("e")
-  tab.press("enter")
-  expect tab.is_visible("0 ballots")
-}
-
 test "the help opens and closes, and shortcuts wait while it's open" {
   set_time_limit(2m)
   tab = open_tab("/")

@@ -3,9 +3,9 @@ import test_tabs { BrowserTab, css, open_tab, wait }
 import ../rules/code
 import ../rules/helpers { cart, group, lineup_of }
 import ../rules/lineup { Flavor }
-import ../views/comparing { click_skip, compare }
 import ../views/driving {
-  click, color, count, drag, headline, is_close, open_beach, point, saved_beach,
+  click, click_skip, color, compare, count, drag, headline, is_close, open_beach, point,
+  saved_beach,
 }
 
 with test_tabs

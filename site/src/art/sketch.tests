@@ -3,8 +3,7 @@ import test_tabs { BrowserTab, TestColor }
 import ../rules/election { Rule }
 import ../rules/helpers { cart, group, lineup_of }
 import ../rules/scenes { Scene }
-import ../views/comparing { compare, in_heat }
-import ../views/driving { is_close, open_beach }
+import ../views/driving { compare, in_heat, is_close, open_beach }
 
 with test_tabs
 

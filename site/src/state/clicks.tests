@@ -1,10 +1,9 @@
 // A button that closes a dialog does only what it says, even when it's clicked twice.
 import random
 import test_tabs { BrowserTab, css, wait }
-import ../views/comparing { compare, is_comparing, skip_button, watch_button }
 import ../views/driving {
-  Device, Snapshot, canvas, click, count, let_go, open_on, opening_count, restart, small_crowd,
-  snapshot,
+  Device, Snapshot, canvas, click, compare, count, is_comparing, let_go, open_on, opening_count,
+  restart, skip_button, small_crowd, snapshot, watch_button,
 }
 
 with test_tabs

@@ -1,6 +1,6 @@
-// Using the brush from the keyboard.
-import test_tabs { css, wait }
-import ../views/driving { canvas, count, headline, open_on, opening_count, press }
+// Moving the carts and using the brush from the keyboard.
+import test_tabs { css, open_tab, wait }
+import ../views/driving { canvas, count, headline, open_on, opening_count, point, press }
 
 with test_tabs
 
@@ -44,4 +44,33 @@ test "Enter neither adds to a pointer's stroke nor keeps it" {
   expect tab.is_visible("180 ballots") and tab.is_disabled("Undo")
   tab.pointer_up()
   expect tab.is_visible("180 ballots") and tab.is_enabled("Undo")
+}
+
+test "an arrow key moves a cart one spot, and hops over a rival" {
+  set_time_limit(2m)
+  tab = open_tab("/")
+  press(tab, 8, 13)
+  point(tab, 23, 10)
+  tab.pointer_up()
+  past_mint = count(tab)
+
+  press(tab, 23, 10)
+  point(tab, 21, 11)
+  tab.pointer_up()
+  tab.press_in(css(canvas), "up")
+  expect count(tab) != past_mint
+  tab.press_in("Pick up Blueberry", "right")
+  expect count(tab) == past_mint
+}
+
+test "a crowd can be painted and erased without a pointer" {
+  set_time_limit(2m)
+  tab = open_tab("/")
+  tab.click("Your beach")
+  tab.press_in(css(canvas), "left")
+  tab.press("enter")
+  expect not tab.is_visible("0 ballots")
+  tab.press("e")
+  tab.press("enter")
+  expect tab.is_visible("0 ballots")
 }

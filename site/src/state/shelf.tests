@@ -3,9 +3,9 @@ import random { Rng }
 import test_tabs { BrowserTab, css, open_tab, wait }
 import ../rules/election { Rule }
 import ../rules/helpers { cart, group, lineup_of }
-import ../views/comparing { click_skip, click_watch, compare }
 import ../views/driving {
-  ballots, canvas, click, count, open_on, open_scene, opening_count, press, restart,
+  ballots, canvas, click, click_skip, click_watch, compare, count, open_on, open_scene,
+  opening_count, press, restart,
 }
 
 with test_tabs

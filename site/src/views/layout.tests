@@ -2,9 +2,9 @@
 import random
 import test_tabs { BoundingBox, BrowserTab, becomes_true, css, role, wait }
 import ../rules/helpers { spot }
-import ./comparing { compare, skip_button, watch_button }
 import ./driving {
-  Device, canvas, count, drag, headline, open_on, opening_count, saved_scene, small_crowd,
+  Device, canvas, compare, count, drag, headline, open_on, opening_count, saved_scene, skip_button,
+  small_crowd, watch_button,
 }
 
 with test_tabs

@@ -1,12 +1,12 @@
 // Watching a race from a comparison, or skipping to its end.
 import test_tabs { BrowserTab, css, wait }
+import ../rules/beach { Beach }
+import ../rules/election { Rule }
 import ../rules/helpers { spot }
 import ../rules/scenes { Scene }
-import ../views/comparing {
-  click_skip, click_watch, compare, findings, is_comparing, scatter_findings, skip_button, summary,
-}
 import ../views/driving {
-  canvas, click_in_dialog, count, headline, open_on, open_scene, saved_scene, snapshot,
+  canvas, click_in_dialog, click_skip, click_watch, compare, count, findings, headline,
+  is_comparing, open_on, open_scene, saved_scene, scatter_findings, skip_button, snapshot, summary,
 }
 import ../words
 

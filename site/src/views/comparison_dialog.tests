@@ -1,10 +1,10 @@
+// What a comparison shows, and that opening and closing one changes nothing.
 import test_tabs { css, open_tab, wait }
 import ../rules/code
 import ../rules/scenes { Scene }
-import ./comparing { compare, findings, in_heat, is_comparing, scatter_findings, summary }
 import ./driving {
-  Device, all_saves, click_in_dialog, count, headline, open_on, open_scene, opening_count, point,
-  press, snapshot,
+  Device, all_saves, click_in_dialog, compare, count, findings, headline, in_heat, is_comparing,
+  open_on, open_scene, opening_count, point, press, scatter_findings, snapshot, summary,
 }
 
 with test_tabs
