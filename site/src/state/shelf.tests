@@ -1,6 +1,6 @@
 // Nothing that someone makes on a beach is lost, whatever they do next.
 import random { Rng }
-import test_tabs { BrowserTab, css, open_tab, wait }
+import test_tabs { BrowserTab, css, open_blank_tab, open_tab, wait }
 import ../rules/election { Rule }
 import ../rules/helpers { cart, group, lineup_of }
 import ../views/driving {
@@ -293,4 +293,43 @@ test "a race's moves are kept, and so is a change by hand after them, even with 
     for scene in ["The spoiler", "The endless chase"] { tab.click(scene) }
     expect count(tab) == left
   }
+}
+
+test "a race's saved move counts only while its crowd is the one that was saved by hand" {
+  set_time_limit(2m)
+  (by_hand, first, second) = each(
+    ("0208000200fa01fk3c9c", "Cherry 1 vote", "Blueberry 0 votes"),
+    ("020a000200fa01fk3c9cs49c", "Blueberry 1 vote", "Cherry 1 vote"),
+  )
+  tab = open_blank_tab()
+  tab.store(:local, "scene", "own")
+  tab.store(:local, "beach.own", by_hand)
+  tab.store(:local, "beach.own.race", "0208000200fa01f93c9c")
+  tab.visit("/")
+  expect count(tab) == [first, second]
+}
+
+test "a change with no room to save lasts until a reload, which brings back the race's move" {
+  set_time_limit(2m)
+  tab = open_on(:laptop, "/")
+  tab.click("One move")
+  tab.set_storage_full(true)
+  for control in ["Send Mint home", "The spoiler", "Three winners"] { tab.click(control) }
+  expect count(tab) == ["Cherry 103 votes", "Blueberry 86 votes"]
+  tab.reload()
+  expect count(tab) == ["Blueberry 80 votes", "Cherry 69 votes", "Mint 40 votes"]
+}
+
+test "a link that opens in the middle of a stroke throws it away, and neither beach gets it" {
+  set_time_limit(2m)
+  tab = open_on(:laptop, "/")
+  tab.click("Paint")
+  press(tab, 14, 20)
+  expect ballots(tab) > 189
+  tab.visit("/#beach=0208000200fa01fk3c9c")
+  wait(200ms)
+  tab.pointer_up()
+  expect ballots(tab) == 1
+  tab.click("Three winners")
+  expect ballots(tab) == 189
 }
