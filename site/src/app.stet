@@ -23,7 +23,7 @@ import ./views/transport { Transport }
 claim never uses editor.follow_race except [playback.take_turn, playback.follow_trial]
 
 // A race may not have heard of another window's painting, so only a change by hand saves a crowd.
-claim never uses shelf.save_beach except [editor.change, editor.go_back, editor.go_forward]
+claim never uses shelf.save_change_by_hand except [editor.change, editor.go_back, editor.go_forward]
 
 // Starting over never takes away painting or erasing without a yes.
 claim before editor.start_over() { not editor.is_crowd_edited or dialog.confirm returned true }

@@ -14,7 +14,7 @@ import ./playback
 import ./shelf
 
 pub var scene = shelf.last_scene()
-pub var beach = shelf.latest(@scene)
+pub var beach = shelf.latest(@scene).beach
 pub var history = undo.History<Beach>.new(max_steps: 200)
 var has_warned = false
 
@@ -35,11 +35,10 @@ pub fn open_link(text: Str) {
 }
 
 fn show(next: Scene) {
-  ask_to_start_over.stop()
-  comparison.close()
+  hand.cancel()
+  @scene = next
+  bring_in(shelf.latest(next).beach)
   playback.start_afresh()
-  @history.clear()
-  (@scene, @beach) = (next, shelf.latest(next))
   shelf.save_scene(next)
   if @beach.crowd.is_empty() { hand.set_tool(:paint) } else { carts.pick_up(carts.chosen) }
 }
@@ -49,16 +48,21 @@ live other_tabs = storage.watch("beach.", on.outside_change: catch_up())
 
 fn catch_up() {
   latest = shelf.latest(@scene)
-  if latest == @beach { return }
-  ask_to_start_over.stop()
-  comparison.close()
+  if latest.beach == @beach { return }
 
   // A stroke goes on through a race's moves, and stops that race when it's saved.
-  is_just_a_move = latest.crowd == @beach.crowd and shelf.last_move(@scene) == latest
+  is_just_a_move = latest.is_from_race and latest.beach.crowd == @beach.crowd
   if not (is_just_a_move and hand.is_brushing) { hand.cancel() }
+  bring_in(latest.beach)
+}
+
+// Puts in a beach from the shelf, and ends all that was about the old one, apart from a gesture.
+fn bring_in(take next: Beach) {
+  ask_to_start_over.stop()
+  comparison.close()
   playback.forget()
   @history.clear()
-  @beach = latest
+  @beach = next
 }
 
 pub fn change(take next: Beach) {
@@ -102,7 +106,7 @@ pub fn start_over() {
 pub fn follow_race(take next: Beach, is_new_step: Bool = false) {
   before = replace(edit @beach, next)
   if is_new_step { @history.record(before) }
-  if not shelf.save_move(@scene, @beach) { warn() }
+  if not shelf.save_race_move(@scene, @beach) { warn() }
 }
 
 pub fn go_back() {
@@ -121,7 +125,7 @@ fn after_jump() {
 }
 
 fn save() {
-  if not shelf.save_beach(@scene, @beach) { warn() }
+  if not shelf.save_change_by_hand(@scene, @beach) { warn() }
 }
 
 fn warn() {
