@@ -2,8 +2,8 @@
 import random
 import test_tabs { BrowserTab, css, wait }
 import ../views/driving {
-  Device, Snapshot, canvas, click, compare, count, is_comparing, let_go, open_on, opening_count,
-  restart, skip_button, small_crowd, snapshot, watch_button,
+  Device, Snapshot, canvas, click, compare, count, hold, is_comparing, let_go, open_on,
+  opening_count, point, restart, skip_button, small_crowd, snapshot, watch_button,
 }
 
 with test_tabs
@@ -133,4 +133,16 @@ test "a press is taken at once in a dialog that's still open, or after a key has
   tab.press_in("Close", each("enter", "escape"))
   tab.click("Runoff")
   expect tab.is_checked("Runoff")
+}
+
+test "a stroke that begins too soon paints nothing, however long it's held" {
+  set_time_limit(2m)
+  tab = open_on(:laptop, "/")
+  for control in ["Paint", "How it works", "Close"] { tab.click(control) }
+  wait(200ms)
+  hold(tab, :laptop, [(14.0, 20.0)])
+  wait(1s)
+  point(tab, 20, 20)
+  tab.pointer_up()
+  expect tab.is_visible("189 ballots") and tab.is_disabled("Undo")
 }
