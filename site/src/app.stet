@@ -2,7 +2,6 @@
 import widgets/dialog
 import widgets/toasts
 import widgets/tooltips
-import ./state/clicks
 import ./state/comparison
 import ./state/editor
 import ./state/keys
@@ -15,6 +14,7 @@ import ./views/help { Help }
 import ./views/masthead { Masthead }
 import ./views/rule_picker { RulePicker }
 import ./views/scene_picker { SceneTabs, Story }
+import ./views/second_click { GuardedMain }
 import ./views/stage { Stage }
 import ./views/tools { Tools }
 import ./views/transport { Transport }
@@ -29,12 +29,7 @@ claim never uses shelf.save_change_by_hand except [editor.change, editor.go_back
 claim before editor.start_over() { not editor.is_crowd_edited or dialog.confirm returned true }
 
 view Page() {
-  <main
-    on.keydown={keys.on_page(event)}
-    on.pointerdown={clicks.press(event.time_stamp)}
-    on.pointerup={clicks.release(event.time_stamp)}
-    on.mount={clicks.guard()}
-  >
+  <GuardedMain on.keydown={keys.on_page(event)}>
     <Masthead/>
     <SceneTabs/>
     <Story/>
@@ -52,5 +47,5 @@ view Page() {
     <dialog.ConfirmDialog/>
     <tooltips.Tooltips/>
     <toasts.ToastList/>
-  </main>
+  </GuardedMain>
 }

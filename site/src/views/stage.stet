@@ -2,11 +2,11 @@
 import browser
 import ../art/scenery
 import ../rules/pointer { Finger, Pointer }
-import ../state/clicks
 import ../state/display
 import ../state/hand
 import ../state/keys
 import ../words
+import ./second_click
 
 pub view Stage() {
   var resizes = 0
@@ -38,9 +38,7 @@ pub view Stage() {
     class.zoomed={@is_zoomed}
     on.keydown={keys.on_beach(event)}
     on.pointerdown={
-      if event.button == 0 and not clicks.is_too_soon(event.time_stamp) {
-        hand.press(pointer_of(event))
-      }
+      if event.button == 0 and not second_click.is_too_soon(event) { hand.press(pointer_of(event)) }
     }
     on.pointermove={hand.move(pointer_of(event))}
     on.pointerup={hand.lift(event.id)}

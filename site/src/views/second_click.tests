@@ -1,7 +1,7 @@
 // A button that closes a dialog does only what it says, even when it's clicked twice.
 import random
 import test_tabs { BrowserTab, css, wait }
-import ../views/driving {
+import ./driving {
   Device, Snapshot, canvas, click, compare, count, hold, is_comparing, let_go, open_on,
   opening_count, point, restart, skip_button, small_crowd, snapshot, watch_button,
 }
