@@ -3,6 +3,24 @@ import ./views/driving { canvas, count, headline, opening_count, pixel, point, p
 
 with test_tabs
 
+test "the README's example runs as shown" {
+  set_time_limit(2m)
+  tab = open_tab("/")
+  expect count(tab) == opening_count
+  tab.click("Pick up Mint")
+  expect headline(tab) == "Mint can't win from any spot."
+  tab.click("Runoff")
+  expect count(tab)[0].starts_with("Cherry 96 votes in the final")
+  expect count(tab)[1].starts_with("Blueberry 93 votes in the final")
+  tab.click("Points for rankings")
+  expect count(tab)[0] == "Mint 232 points"
+  expect headline(tab) == "Mint would win from 398 of the 1,000 spots."
+  press(tab, 22, 10)
+  point(tab, 20, 14)
+  tab.pointer_up()
+  expect count(tab)[0].starts_with("Mint") and count(tab)[0] != "Mint 232 points"
+}
+
 test "Escape puts a carried cart back, and then hides its map" {
   set_time_limit(2m)
   tab = open_tab("/")
